@@ -7,14 +7,37 @@ import ./wording { Form, Phrase, Question, Wording }
 pub type Reaction =
   | fitted(Question)           // took it as the answer to this question of their own
   | replied(Question, Phrase)  // answered somebody else's question
+  | contradicted(Conflict)     // learned that there's been a mix-up
   | puzzled
+
+// Two different replies to one question.
+pub data Conflict { question: Question, first: Phrase, second: Phrase }
+
+pub data Answer { question: Question, note: Wording }
 
 pub type Entry = asked(Question) | received(Wording, Reaction)
 
 pub type Mind {
   pub readonly lodger: Lodger,
-  pub readonly open: List<Question> = [],  // The latest is last.
+  pub readonly open: List<Question> = [],   // The latest is last.
+  pub readonly settled: List<Answer> = [],  // The latest is last.
   pub readonly diary: List<Entry> = [],
+}
+  // A lodger only believes what they've been sent.
+  claim every answer in @settled { was_told(@diary, answer.question, answer.note) }
+
+  // Nobody learns of a mix-up without receiving two different replies to one question.
+  claim every entry in @diary {
+    if entry is :received(note, :contradicted(conflict)) {
+      note == :reply(conflict.second)
+        and conflict.first != conflict.second
+        and note.could_answer(conflict.question)
+        and was_told(@diary, conflict.question, :reply(conflict.first))
+    }
+  }
+
+spec fn was_told(diary: [Entry], question: Question, note: Wording) -> Bool {
+  diary.has(:received(note, :fitted(question))) and note.could_answer(question)
 }
 
 // Lodgers are creatures of habit, which is what lets a player plan.
@@ -83,26 +106,59 @@ pub fn Mind.receive(edit self, note: Wording) -> Reaction {
     none => @react_to_unfitted(note)
   }
 
+  match reaction {
+    :fitted(question) => @settled.push(Answer { question, note })
+    :contradicted(conflict) => {
+      @settled.retain(answer => answer.question != conflict.question)
+      @open.push(conflict.question)
+    }
+    :replied(_, _) | :puzzled => {}
+  }
+
   @diary.push(:received(note, reaction))
   reaction
 }
 
 fn Mind.react_to_unfitted(self, note: Wording) -> Reaction {
-  if note is :question(question) and question.asker != @lodger {
-    return :replied(question, usual_reply(@lodger, question.form))
+  match note {
+    :question(question) if question.asker != @lodger =>
+      :replied(question, usual_reply(@lodger, question.form))
+    :reply(phrase) if @conflict_with(phrase) is some(conflict) => :contradicted(conflict)
+    else => :puzzled
   }
+}
 
-  :puzzled
+// A reply conflicts with the latest answer that it could stand in for, unless it only repeats
+// something that the lodger believes. The words on a notice aren't information, so nothing
+// conflicts with those.
+fn Mind.conflict_with(self, second: Phrase) -> Conflict? {
+  if @settled.any(answer => answer.note == :reply(second)) { return none }
+  rival = try @settled.last_where(answer => {
+    answer.question.form != :what_words and wording.suits(second, answer.question.form)
+  })
+
+  :reply(first) = rival.note else panic("only a reply can settle a question of this form")
+  Conflict { question: rival.question, first, second }
+}
+
+pub fn Mind.knows_of_mix_up(self) -> Bool {
+  @diary.any(entry => entry is :received(_, :contradicted(_)))
+}
+
+// What the lodger believes to be the answer to their question.
+pub fn Mind.answer_to(self, question: Question) -> Wording? {
+  @settled.first_where(answer => answer.question == question)?.note
 }
 
 // The note that a lodger sends back after reacting this way to `note`.
 pub fn Reaction.written_back(self, note: Wording) -> Wording? {
   claim (result is none) == (self is :fitted(_))
-  claim if self is :puzzled { result is some(:puzzled(_)) }
+  claim if self is :puzzled | :contradicted(_) { result is some(:puzzled(_)) }
 
   match self {
     :fitted(_) => none
     :replied(_, phrase) => :reply(phrase)
+    :contradicted(conflict) => :puzzled(:which(conflict.first, conflict.second))
     :puzzled => :puzzled(if note is :reply(phrase) { :meaning(phrase) } else { :pardon })
   }
 }

@@ -35,3 +35,38 @@ test "somebody else's question gets a reply, and one's own is a puzzle" {
   expect pruett.receive(:question(:hand)) == :replied(:hand, :washed)
   expect pruett.receive(:question(:rent_day)) == :puzzled
 }
+
+test "a second, different answer gives the game away, and reopens the question" {
+  var pruett = wondering(:pruett, [:rent_day])
+  _ = pruett.receive(:reply(:thursday))
+  expect not pruett.knows_of_mix_up()
+
+  reaction = pruett.receive(:reply(:midnight))
+  expect reaction.written_back(:reply(:midnight))?.words()
+    == "First 'Thursday', and now 'At midnight'?"
+  expect pruett.knows_of_mix_up()
+  expect pruett.answer_to(:rent_day) is none
+
+  expect pruett.receive(:reply(:wobbling)) == :fitted(:rent_day)
+  expect pruett.answer_to(:rent_day) == Wording.reply(:wobbling)
+  expect pruett.knows_of_mix_up()
+}
+
+test "the same answer twice, or an answer to something else, is only puzzling" {
+  var pruett = wondering(:pruett, [:rent_day, :card])
+  _ = pruett.receive(:reply(:yes))
+  _ = pruett.receive(:reply(:thursday))
+  expect pruett.receive(:reply(each(Phrase.thursday, Phrase.roof, Phrase.no))) == :puzzled
+  expect not pruett.knows_of_mix_up()
+}
+
+test "a different answer is no conflict while an open question can take it" {
+  var tibb = wondering(:tibb, [:in_kind, :safe])
+  _ = tibb.receive(:reply(:yes))
+  _ = tibb.receive(:reply(:no))
+  expect not tibb.knows_of_mix_up()
+
+  // Now there's no room for a third, and it's set against the answer that came last.
+  expect tibb.receive(:reply(:washed))
+    == :contradicted(Conflict { question: :in_kind, first: :no, second: :washed })
+}

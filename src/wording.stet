@@ -54,7 +54,7 @@ pub table suits(phrase: Phrase, form: Form) -> Bool {
   _                                        | _                         => false
 }
 
-pub type Puzzle = pardon | meaning(Phrase)
+pub type Puzzle = pardon | meaning(Phrase) | which(Phrase, Phrase)
 
 // All that a lodger sees of a note. It doesn't say who wrote it, or why.
 pub type Wording = question(Question) | reply(Phrase) | puzzled(Puzzle)
@@ -72,6 +72,7 @@ pub fn Wording.words(self) -> Text {
     :reply(phrase) => phrase.words
     :puzzled(:pardon) => "I beg your pardon?"
     :puzzled(:meaning(phrase)) => "What do you mean, {phrase.mentioned()}?"
+    :puzzled(:which(first, second)) => "First {first.mentioned()}, and now {second.mentioned()}?"
   }
 }
 
