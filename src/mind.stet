@@ -5,9 +5,10 @@ import ./wording { Form, Phrase, Question, Wording }
 
 // What a lodger made of a note.
 pub type Reaction =
-  | fitted(Question)           // took it as the answer to this question of their own
-  | replied(Question, Phrase)  // answered somebody else's question
-  | contradicted(Conflict)     // learned that there's been a mix-up
+  | fitted(Question)            // took it as the answer to this question of their own
+  | replied(Question, Phrase)   // answered somebody else's question
+  | repeated(Question, Phrase)  // was asked to explain their reply to this question
+  | contradicted(Conflict)      // learned that there's been a mix-up
   | puzzled
 
 // Two different replies to one question.
@@ -112,7 +113,7 @@ pub fn Mind.receive(edit self, note: Wording) -> Reaction {
       @settled.retain(answer => answer.question != conflict.question)
       @open.push(conflict.question)
     }
-    :replied(_, _) | :puzzled => {}
+    :replied(_, _) | :repeated(_, _) | :puzzled => {}
   }
 
   @diary.push(:received(note, reaction))
@@ -124,8 +125,19 @@ fn Mind.react_to_unfitted(self, note: Wording) -> Reaction {
     :question(question) if question.asker != @lodger =>
       :replied(question, usual_reply(@lodger, question.form))
     :reply(phrase) if @conflict_with(phrase) is some(conflict) => :contradicted(conflict)
+    :puzzled(:meaning(phrase) | :which(_, phrase))
+      if @last_answered_with(phrase) is some(question) => :repeated(question, phrase)
     else => :puzzled
   }
+}
+
+// The latest question to which this lodger wrote those words.
+fn Mind.last_answered_with(self, phrase: Phrase) -> Question? {
+  for entry in reverse @diary {
+    if entry is :received(_, :replied(question, written)) and written == phrase { return question }
+  }
+
+  none
 }
 
 // A reply conflicts with the latest answer that it could stand in for, unless it only repeats
@@ -157,7 +169,7 @@ pub fn Reaction.written_back(self, note: Wording) -> Wording? {
 
   match self {
     :fitted(_) => none
-    :replied(_, phrase) => :reply(phrase)
+    :replied(_, phrase) | :repeated(_, phrase) => :reply(phrase)
     :contradicted(conflict) => :puzzled(:which(conflict.first, conflict.second))
     :puzzled => :puzzled(if note is :reply(phrase) { :meaning(phrase) } else { :pardon })
   }

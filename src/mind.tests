@@ -70,3 +70,15 @@ test "a different answer is no conflict while an open question can take it" {
   expect tibb.receive(:reply(:washed))
     == :contradicted(Conflict { question: :in_kind, first: :no, second: :washed })
 }
+
+test "a lodger who is asked about their own words writes them again" {
+  var tibb = Mind.new(:tibb)
+  query = each(Wording.puzzled(:meaning(:thursday)), Wording.puzzled(:which(:eleven, :thursday)))
+  expect tibb.receive(query) == :puzzled
+
+  _ = tibb.receive(:question(:hope))
+  reaction = tibb.receive(query)
+  expect reaction == :repeated(:hope, :thursday)
+  expect reaction.written_back(query) == Wording.reply(:thursday)
+  expect not tibb.knows_of_mix_up()
+}
