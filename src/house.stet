@@ -20,6 +20,15 @@ pub type House {
   // No note is ever lost or reworded, and one that has been delivered stays where it is.
   claim every method { keeps_notes((old self).notes, @notes) }
 
+  // Whatever a lodger remembers receiving is a note that lies on their own floor.
+  claim every lodger: Lodger {
+    every entry in @minds[Int(lodger)].diary {
+      if entry is :received(wording, _) {
+        any note in @notes { note.wording == wording and note.place == :floor(lodger) }
+      }
+    }
+  }
+
 spec fn keeps_notes(before: [Note], after: [Note]) -> Bool {
   before.size <= after.size and every id, note in before {
     after[id].wording == note.wording

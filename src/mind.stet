@@ -77,6 +77,7 @@ pub fn Mind.new(lodger: Lodger) -> Mind { Mind { lodger } }
 
 pub fn Mind.ask(edit self, question: Question) {
   claim @open == old @open + [question]
+  claim @diary == old @diary + [:asked(question)]
 
   @open.push(question)
   @diary.push(:asked(question))
