@@ -1,0 +1,20 @@
+test "there are many ways to send a note" {
+  line = each("send 12 2", "12 2", "s 12 to floor 2", " SEND  12 To Major Blount ", "12 major")
+  expect parse(line) == :send(12, :blount)
+}
+
+test "a lodger can be named as the game names them" {
+  lodger = each(Lodger.all)
+  expect parse("1 {each(lodger.title, lodger.name)}") == :send(1, lodger)
+}
+
+expect parse("") == :look
+expect parse("Next") == :next
+expect parse("next week") fails Mistake.unknown_command
+expect parse("send") fails Mistake.bad_send
+expect parse("3") fails Mistake.bad_send
+expect parse("send cake 2") fails Mistake.bad_send
+expect parse("send 99999999999999999999 2") fails Mistake.bad_send
+expect parse("send 1 to") fails Mistake.unknown_floor
+expect parse("send 1 0") fails Mistake.unknown_floor
+expect parse("send 1 6") fails Mistake.unknown_floor
