@@ -3,7 +3,7 @@
 // The lodgers are in order of their floors, from the bottom.
 pub table Lodger | title: Str     | role: Str {
   pruett         | "Mrs Pruett"   | "the landlady, who is owed rent"
-  blount         | "Major Blount" | "who means to marry her"
+  blount         | "Major Blount" | "who is in love with Mrs Pruett"
   finch          | "Miss Finch"   | "who has lost her cat, Gladstone"
   aubin          | "M. Aubin"     | "who is inventing a kipper pudding"
   tibb           | "Mr Tibb"      | "a poet, who owes the rent"

@@ -1,0 +1,67 @@
+// One sitting of the game: a line comes in, and a page goes out.
+import ./cast { Lodger }
+import ./command { Command }
+import ./house { House, Refusal }
+import ./kitchen
+import ./page { Page }
+
+pub type Game { house: House, pub readonly has_quit: Bool = false }
+
+pub fn Game.new() -> Game { Game { house: House.new() } }
+
+pub fn Game.opening(self) -> Text {
+  var page = Page.new()
+  kitchen.show_welcome(edit page)
+  kitchen.show_help(edit page)
+  kitchen.show_evening(edit page, @house)
+  page.text()
+}
+
+pub fn Game.respond(edit self, line: Str) -> Text {
+  var page = Page.new()
+  @obey(edit page, command.parse(line)) catch e {
+    page.say(match e {
+      command.Mistake(mistake) => mistake.advice
+      Refusal(refusal) => explain(refusal)
+    })
+  }
+
+  page.text()
+}
+
+fn Game.obey(edit self, edit page: Page, order: Command) {
+  match order {
+    :send(number, reader) => @send(edit page, number, reader)
+    :look => {
+      kitchen.show_floors(edit page, @house)
+      kitchen.show_lift(edit page, @house)
+    }
+    :notes => kitchen.show_notes(edit page, @house)
+    :next => @next_day(edit page)
+    :help => kitchen.show_help(edit page)
+    :quit => {
+      page.say("You hang up your apron. Somewhere above, a bell is still ringing.")
+      @has_quit = true
+    }
+  }
+}
+
+fn Game.send(edit self, edit page: Page, number: Int, reader: Lodger) {
+  id = number.checked_sub(1) else fail Refusal.no_such_note
+  reaction = @house.deliver(id, reader)
+  kitchen.show_delivery(edit page, @house, id, reader, reaction)
+  kitchen.show_lift(edit page, @house)
+}
+
+fn Game.next_day(edit self, edit page: Page) {
+  @house.next_day()
+  if @house.is_over() { page.say("THURSDAY.") } else { kitchen.show_evening(edit page, @house) }
+}
+
+fn explain(refusal: Refusal) -> Text {
+  match refusal {
+    :no_such_note => "There's no note with that number. Type look to see the lift."
+    :already_delivered(holder) => "{holder.title} has that note, and is keeping it."
+    :week_is_over => "It's Thursday, and the lift has stopped."
+  }
+}

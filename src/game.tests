@@ -1,0 +1,30 @@
+// Plays the lines, and returns the response to the last, with its layout removed.
+fn last_response(lines: [Str]) -> Text {
+  var game = Game.new(), response = ""
+  for line in lines { response = game.respond(line) }
+  response.words().list().join(" ")
+}
+
+test "a delivery shows the note that comes back" {
+  response = last_response(["send 1 to 5"])
+  expect response.starts_with("Floor 5. Mr Tibb reads: \"When may I expect what I am owed?\"")
+  expect response.ends_with("6 \"Thursday.\" (Mr Tibb)")
+}
+
+test "notes says where each note is" {
+  response = last_response(["1 5", "notes"])
+  expect response.contains("1 \"When may I expect what I am owed?\" is with Mr Tibb.")
+  expect response.ends_with("6 \"Thursday.\" is in the lift.")
+}
+
+test "a move that can't be made is explained" {
+  expect last_response(["1 5", "1 4"]) == "Mr Tibb has that note, and is keeping it."
+  expect last_response([each("0 1", "6 1", "-9223372036854775808 1")])
+    .starts_with("There's no note")
+  expect last_response(["n", "n", "n", each("1 5", "next")]).starts_with("It's Thursday")
+}
+
+test "no line that's typed can crash the game, or overflow the screen" (lines: List<Text>) {
+  var game = Game.new()
+  for line in lines { expect game.respond(line).lines().all(row => row.size <= 78) }
+}

@@ -1,0 +1,105 @@
+// What the player sees and hears from the bottom of the shaft.
+import ./cast { Lodger }
+import ./house { House, NoteId }
+import ./mind { Reaction }
+import ./page { Page }
+
+const commands: List<(Text, Text)> = [
+  ("send 2 to 1", "Stop note 2 at floor 1. \"2 1\" and \"2 pruett\" do the same."),
+  ("look", "See the open questions and the lift. So does a blank line."),
+  ("notes", "See where every note is."),
+  ("next", "Go on to the next day. Notes in the lift will keep."),
+  ("help", "See this again."),
+  ("quit", "Give notice."),
+]
+
+pub fn show_welcome(edit page: Page) {
+  page.say("NOTES IN THE DUMBWAITER")
+  page.say(
+    "You work the food lift at Mrs Pruett's boarding house, where nobody is on speaking "
+      + "terms. The lodgers send notes down with their dessert plates, unsigned and in capitals, "
+      + "and trust you to stop each one at the right floor."
+  )
+}
+
+pub fn show_help(edit page: Page) {
+  page.say(
+    "Take a question to anyone else, and they'll reply. Take that reply to anyone at all, "
+      + "and it answers the latest open question of theirs that it could, or they write back "
+      + "puzzled. Lodgers are creatures of habit: ask one \"when?\" twice, and you'll hear the same "
+      + "thing twice."
+  )
+  page.say("You can type:")
+  for (command, effect) in commands { page.item("  {command.pad_end(13)}", effect) }
+}
+
+pub fn show_evening(edit page: Page, house: House) {
+  page.say(
+    "{house.day.title.upper_ascii()} EVENING. Up goes the {house.day.dessert}, and down "
+      + "come five notes."
+  )
+  show_floors(edit page, house)
+  show_lift(edit page, house)
+}
+
+pub fn show_floors(edit page: Page, house: House) {
+  page.say("The floors, and their open questions, latest first:")
+  for lodger in reverse Lodger.all {
+    page.item("  Floor {lodger.floor()}  ", "{lodger.title}, {lodger.role}")
+    for question in reverse house.mind(lodger).open {
+      page.item("             ", "\"{question.words}\"")
+    }
+  }
+}
+
+pub fn show_lift(edit page: Page, house: House) {
+  waiting = house.in_lift()
+  if waiting.is_empty() {
+    page.say(if house.is_over() { "The lift is empty." } else { "The lift is empty. Type next." })
+    return
+  }
+
+  page.say("In the lift:")
+  for id in waiting {
+    note = house.notes[id]
+    intended = if note.wording is :question(asked) { ", for {asked.meant_for.title}" } else { "" }
+    page.item(label(id), "{note.wording.quoted()} ({note.writer.title}{intended})")
+  }
+}
+
+pub fn show_notes(edit page: Page, house: House) {
+  page.say("Every note so far:")
+  for id, note in house.notes {
+    place = match note.place {
+      :lift => "in the lift"
+      :floor(holder) => "with {holder.title}"
+    }
+
+    page.item(label(id), "{note.wording.quoted()} is {place}.")
+  }
+}
+
+// The player counts notes from 1.
+fn label(id: NoteId) -> Text { "{id + 1}".pad_start(4) + "  " }
+
+pub fn show_delivery(
+  edit page: Page,
+  house: House,
+  id: NoteId,
+  reader: Lodger,
+  reaction: Reaction,
+) {
+  note = house.notes[id].wording
+  page.say("Floor {reader.floor()}. {reader.title} reads: {note.quoted()}")
+  page.item("", match reaction {
+    :fitted(question) => "That settles \"{question.words}\""
+    :replied(_, _) => "A pencil is licked."
+    :repeated(_, _) => "There is a sigh, and the same thing is written more firmly."
+    :contradicted(conflict) =>
+      "That's a second answer to \"{conflict.question.words}\" {reader.title} now knows that "
+        + "notes are going astray, and the question is open again."
+    :puzzled => "There is a long, puzzled silence."
+  })
+
+  if reaction.written_back(note) is some(answer) { page.item("", "Back comes: {answer.quoted()}") }
+}
