@@ -2,7 +2,7 @@
 fn last_response(lines: [Str]) -> Text {
   var game = Game.new(), response = ""
   for line in lines { response = game.respond(line) }
-  response.words().list().join(" ")
+  response.words().filter(word => word != "|").join(" ")
 }
 
 test "a delivery shows the note that comes back" {
@@ -27,4 +27,17 @@ test "a move that can't be made is explained" {
 test "no line that's typed can crash the game, or overflow the screen" (lines: List<Text>) {
   var game = Game.new()
   for line in lines { expect game.respond(line).lines().all(row => row.size <= 78) }
+}
+
+test "a lodger is overheard making sense of a question that wasn't meant for them" {
+  expect last_response(["2 aubin"])
+    .contains("my hand of pork. It is spoken for. Back comes: \"Certainly not.\"")
+}
+
+test "the player hears when a lodger finds out" {
+  response = last_response(["2 1", "5 3", "6 2", "7 2"])
+  expect response.contains(
+    "an answer to 'May I have your hand?' and it was 'Only if it is washed.'"
+  )
+  expect response.contains("Major Blount knows of a mix-up")
 }

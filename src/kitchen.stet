@@ -3,6 +3,7 @@ import ./cast { Lodger }
 import ./house { House, NoteId }
 import ./mind { Reaction }
 import ./page { Page }
+import ./voice
 
 const commands: List<(Text, Text)> = [
   ("send 2 to 1", "Stop note 2 at floor 1. \"2 1\" and \"2 pruett\" do the same."),
@@ -91,15 +92,13 @@ pub fn show_delivery(
 ) {
   note = house.notes[id].wording
   page.say("Floor {reader.floor()}. {reader.title} reads: {note.quoted()}")
-  page.item("", match reaction {
-    :fitted(question) => "That settles \"{question.words}\""
-    :replied(_, _) => "A pencil is licked."
-    :repeated(_, _) => "There is a sigh, and the same thing is written more firmly."
-    :contradicted(conflict) =>
-      "That's a second answer to \"{conflict.question.words}\" {reader.title} now knows that "
-        + "notes are going astray, and the question is open again."
-    :puzzled => "There is a long, puzzled silence."
-  })
+  if reaction is :fitted(question) { page.item("", "That settles \"{question.words}\"") }
+
+  // Voices carry down the shaft.
+  page.quote(voice.remark(reader, note, reaction))
+  if reaction is :contradicted(_) {
+    page.item("", "{reader.title} knows of a mix-up, and that question is open again.")
+  }
 
   if reaction.written_back(note) is some(answer) { page.item("", "Back comes: {answer.quoted()}") }
 }

@@ -13,11 +13,20 @@ pub fn Page.say(edit self, text: Str) {
   @item("", text)
 }
 
+// Adds somebody's own words, set off by a rule down the margin.
+pub fn Page.quote(edit self, text: Str) {
+  for row in wrap(text, width - 4) { @lines.push("  | {row}") }
+}
+
 // Adds text that hangs to the right of a label, directly below what came before.
 pub fn Page.item(edit self, label: Str, text: Str) {
-  for at, row in wrapping.at_spaces(text, F64(width - label.size), word => F64(word.size)) {
+  for at, row in wrap(text, width - label.size) {
     @lines.push(if at == 0 { "{label}{row}" } else { " ".repeat(label.size) + row })
   }
+}
+
+fn wrap(text: Str, columns: Int) -> List<Text> {
+  wrapping.at_spaces(text, F64(columns), word => F64(word.size))
 }
 
 pub fn Page.text(self) -> Text { @lines.join("\n") }
