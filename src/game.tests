@@ -41,3 +41,8 @@ test "the player hears when a lodger finds out" {
   )
   expect response.contains("Major Blount knows of a mix-up")
 }
+
+test "a reply is acted upon" {
+  expect last_response(["5 1", "6 2"])
+    .contains("That settles \"May I have your hand?\" A fair condition. I have drawn carbolic")
+}

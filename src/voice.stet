@@ -1,12 +1,13 @@
 // What the lodgers say to themselves.
 import ./cast { Lodger }
+import ./deeds
 import ./mind { Reaction }
 import ./readings
 import ./wording { Wording }
 
 pub fn remark(reader: Lodger, note: Wording, reaction: Reaction) -> Text {
   match reaction {
-    :fitted(_) => "That is settled, then."
+    :fitted(question) => deeds.deed(question, note)
     :replied(question, _) => readings.reading(question, reader)
     :repeated(_, _) => impatience(reader)
     :contradicted(conflict) => "But I have had an answer to '{conflict.question.words}' and it was "

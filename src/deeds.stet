@@ -1,0 +1,142 @@
+// How each lodger acts on the answer to their own question.
+import ./wording { Phrase, Question, Wording }
+
+pub fn deed(question: Question, answer: Wording) -> Text {
+  require answer.could_answer(question)
+
+  match (question, answer) {
+    (:poster, _) =>
+      "It isn't what I'd have thought of, but it does catch the eye. Forty lampposts now have his "
+        + "picture, and under it: {answer.words().upper_ascii()}"
+    (:card, _) => "It'll keep out the wrong sort. The front door now says, in two coats of green: "
+      + answer.words().upper_ascii()
+    (_, :reply(phrase)) => on_reply(question, phrase)
+    else => panic("only a reply can answer this question")
+  }
+}
+
+table on_reply(question: Question, phrase: Phrase) -> Text {
+  :rent_day  | :floor_dry =>
+    "Then it'll be dry. I have lit both fires, and I'm going over it with the bellows."
+  :rent_day  | :eleven    => "Eleven it is. I have wound the hall clock, and put it on ten minutes."
+  :rent_day  | :midnight  =>
+    "He is ashamed to be seen paying. I shall sit up in the hall, in my good nightcap."
+  :rent_day  | :wobbling  =>
+    "So it's the banister he's holding out for. I have sent for a man with a mallet."
+  :rent_day  | :thursday  =>
+    "It has been Thursday since Easter. This time I'm having my hair done for it."
+
+  :hand      | :washed    =>
+    "A fair condition. I have drawn carbolic from stores, and done both to be safe."
+  :hand      | :dead_body => "Spirited woman. I shall withdraw to prepared positions and oil something."
+  :hand      | :yes       => "By Jove! I have sent my dress trousers to be let out, at the double."
+  :hand      | :no        => "Repulsed with losses. I have put the ring back on the curtain."
+  :hand      | :mother    => "Didn't know she had one. I have sent the old lady a bicycle."
+
+  :gladstone | :dead_body =>
+    "He has buried him, or he's sitting on him. I shall search wherever the Major lies down."
+  :gladstone | :cupboard  =>
+    "Among the pillowcases, the lamb! I shall go through them one by one, with a sardine."
+  :gladstone | :roof      =>
+    "And he has no head for heights. I have borrowed a ladder and pinned up my skirt."
+  :gladstone | :vicarage  => "He was always High Church. I shall call for him in my best hat."
+  :gladstone | :bed       => "It doesn't say whose. I shall have to do them all."
+
+  :eggs      | :one       => "Such austerity! I have divided the egg into courses."
+  :eggs      | :nil       => "A pudding without eggs. It is daring. I have substituted more kipper."
+  :eggs      | :two       => "The English are sentimental even in this. I introduced them before I broke them."
+  :eggs      | :bath      => "At last, a patron with vision. I have ordered nine hundred, and an oar."
+  :eggs      | :eleven    =>
+    "Eleven! Of course! With ten it is a mere custard. I have wept a little into the bowl."
+
+  :in_kind   | :washed    =>
+    "She will take verse, provided it's clean. I have cut the stanza about the milkmaid."
+  :in_kind   | :dead_body =>
+    "She will take nothing but an elegy, and not yet. I've put it by, and pawned my boots."
+  :in_kind   | :yes       => "She hungers for literature! I have begun an Ode to Arrears."
+  :in_kind   | :no        =>
+    "Philistine. I have looked for money in my other coat, and found that I have no other "
+      + "coat."
+  :in_kind   | :mother    =>
+    "Her mother must have been wronged by a poet. I have put away my pen, out of respect."
+
+  :shillings | :one       => "It's more than last month. I have dusted a place for it."
+  :shillings | :nil       =>
+    "Well, it's honest. I've written it in the book, and I shall expect it in full."
+  :shillings | :two       =>
+    "That's the first sense he's shown about money. I shall keep them in the one sock."
+  :shillings | :bath      =>
+    "He's come into something. I have put the plug in, and told the others to use the sink."
+  :shillings | :eleven    => "Eleven shillings! I have been and looked at a hat."
+
+  :kneel     | :dead_body => "Romantic, if morbid. I have practised on a rolled carpet."
+  :kneel     | :cupboard  =>
+    "Close country, but warm. I've reconnoitred, and can manage it if I leave one leg " + "outside."
+  :kneel     | :roof      =>
+    "Commanding position. I have chalked a cross by the chimney, and roped myself to it."
+  :kneel     | :vicarage  => "Saves a journey afterwards. I have sent a cushion on ahead."
+  :kneel     | :bed       => "Low ceiling. Still, I have crawled under worse for less."
+
+  :stocking  | :washed    =>
+    "So the flavour must come from the kipper alone. I have rinsed it three times, and it is "
+      + "perfect."
+  :stocking  | :dead_body =>
+    "She wishes to be buried in them. I respect this. I shall use the Major's hat."
+  :stocking  | :yes       =>
+    "Such passion! I took it straight from the leg, so to speak, and it has gone into the pot "
+      + "as it was."
+  :stocking  | :no        => "Then the pudding must hold itself together, as I do."
+  :stocking  | :mother    =>
+    "It is an heirloom. I have made do with a glove, and the pudding will have fingers."
+
+  :verses    | :one       => "A single perfect sheet. I have been crossing out since dinner."
+  :verses    | :nil       => "She understands that the purest poem is silence. I have made a fair copy."
+  :verses    | :two       => "A pair of sonnets, facing. I shall have them rhyme with each other."
+  :verses    | :bath      => "An epic! I have taken the measurements, and begun at the tap end."
+  :verses    | :eleven    =>
+    "One short of Milton. She has a sense of proportion. I have sent out for ink."
+
+  :call      | :floor_dry =>
+    "I have posted myself on the stairs with a blotter, and take a reading every quarter " + "hour."
+  :call      | :eleven    => "Eleven hundred hours. I have synchronised my watch with my other watch."
+  :call      | :midnight  => "A night attack! I have blacked my face, and the carnations."
+  :call      | :wobbling  => "She has noticed the knee. I have put it in a splint."
+  :call      | :thursday  => "No hour given, so I shall parade from dawn."
+
+  :hope      | :floor_dry =>
+    "Then I need never give up. I am keeping it damp with a little watering can."
+  :hope      | :eleven    => "Eleven what? Years, I expect. I have ordered more sardines."
+  :hope      | :midnight  => "I shall give up at midnight, and begin again at five past."
+  :hope      | :wobbling  => "It means my chin. Then it won't be for some time."
+  :hope      | :thursday  =>
+    "So soon! I have dyed his basket black, but only with something that washes out."
+
+  :cool      | :dead_body => "He offers himself! I shall stand it on the Major during his nap."
+  :cool      | :cupboard  => "Dark, warm and English. It shall rest there under a clean petticoat."
+  :cool      | :roof      => "The altitude will do it good. It shall go up beside the chimney."
+  :cool      | :vicarage  =>
+    "Sanctuary! It shall go round by cab, and I shall tell them that it's an orphan."
+  :cool      | :bed       => "It shall go beneath mine, where I can hear it settle."
+
+  :safe      | :washed    =>
+    "They mean my neck. It seems a high price for a staircase, but I have done the front."
+  :safe      | :dead_body =>
+    "Somebody is prepared to die for me on the stairs. I shall stay up here, and spare him."
+  :safe      | :yes       => "I went down as far as the aspidistra. It was wonderful. I may go again."
+  :safe      | :no        =>
+    "I thought not. I have knotted my sheets together, and I'm living on the window box."
+  :safe      | :mother    => "Mother is here? I have pushed the wardrobe across the door."
+
+  _          | _          => panic("no deed has been written for this answer")
+}
+
+test "every reply that could answer a question has a deed of its own" {
+  var seen = Set<Text>()
+  for question in Question.all {
+    for phrase in Phrase.all {
+      if wording.suits(phrase, question.form) { expect seen.add(deed(question, :reply(phrase))) }
+    }
+  }
+}
+
+expect deed(:card, :question(:hand)).ends_with("green: MAY I HAVE YOUR HAND?")
