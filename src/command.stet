@@ -1,7 +1,14 @@
 // Reads a line that the player typed.
 import ./cast { Lodger }
 
-pub type Command = send(number: Int, reader: Lodger) | look | notes | next | help | quit
+pub type Command =
+  | send(number: Int, reader: Lodger)
+  | look
+  | read_version(Lodger)
+  | notes
+  | next
+  | help
+  | quit
 
 pub table Mistake | advice: Str {
   unknown_command | "The kitchen can't make that out. Type help for what you can do."
@@ -19,6 +26,7 @@ pub fn parse(line: Str) -> Command {
     ["next" | "n"] => :next
     ["help" | "?"] => :help
     ["quit" | "q"] => :quit
+    ["read" | "r", ..] => :read_version(parse_floor(words[1..]))
     ["send" | "s", ..] => parse_send(words[1..])
     [first, ..] if first.to_int() is not none => parse_send(words)
     else => fail Mistake.unknown_command

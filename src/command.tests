@@ -10,6 +10,8 @@ test "a lodger can be named as the game names them" {
 
 expect parse("") == :look
 expect parse("Next") == :next
+expect parse("read floor 3") == :read_version(:finch)
+expect parse("read") fails Mistake.unknown_floor
 expect parse("next week") fails Mistake.unknown_command
 expect parse("send") fails Mistake.bad_send
 expect parse("3") fails Mistake.bad_send

@@ -4,6 +4,7 @@ import ./command { Command }
 import ./house { House, Refusal }
 import ./kitchen
 import ./page { Page }
+import ./versions
 
 pub type Game { house: House, pub readonly has_quit: Bool = false }
 
@@ -37,6 +38,7 @@ fn Game.obey(edit self, edit page: Page, order: Command) {
       kitchen.show_lift(edit page, @house)
     }
     :notes => kitchen.show_notes(edit page, @house)
+    :read_version(lodger) => versions.show_version(edit page, @house.mind(lodger))
     :next => @next_day(edit page)
     :help => kitchen.show_help(edit page)
     :quit => {

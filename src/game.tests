@@ -46,3 +46,21 @@ test "a reply is acted upon" {
   expect last_response(["5 1", "6 2"])
     .contains("That settles \"May I have your hand?\" A fair condition. I have drawn carbolic")
 }
+
+test "two floors have their own versions of one note" {
+  expect last_response(["5 1", "6 2", "read 1"]).contains(
+    "I was asked: \"Would you take something in kind?\" Mr Tibb means to pay me in something "
+      + "other than money. I know what his things are like. I wrote back: \"Only if it is washed.\""
+  )
+  expect last_response(["5 1", "6 2", "read 2"]).contains(
+    "Monday. I wrote to Mrs Pruett: \"May I have your hand?\" To my \"May I have your hand?\" "
+      + "Mrs Pruett replied: \"Only if it is washed.\" A fair condition."
+  )
+}
+
+test "a floor's version is the same whoever really wrote the note" {
+  from_the_major = last_response(["1 2", "n", "6 1", "read 1"])
+  from_the_cook = last_response(["n", "6 4", "11 1", "read 1"])
+  expect from_the_major.contains("Mr Tibb replied: \"Eleven.\"")
+  expect from_the_major == from_the_cook
+}

@@ -8,6 +8,7 @@ import ./voice
 const commands: List<(Text, Text)> = [
   ("send 2 to 1", "Stop note 2 at floor 1. \"2 1\" and \"2 pruett\" do the same."),
   ("look", "See the open questions and the lift. So does a blank line."),
+  ("read 3", "Read floor 3's version of the correspondence."),
   ("notes", "See where every note is."),
   ("next", "Go on to the next day. Notes in the lift will keep."),
   ("help", "See this again."),
