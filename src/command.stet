@@ -5,6 +5,7 @@ pub type Command =
   | send(number: Int, reader: Lodger)
   | look
   | read_version(Lodger)
+  | agreements
   | notes
   | next
   | help
@@ -22,6 +23,7 @@ pub fn parse(line: Str) -> Command {
   words = lowered.words().list()
   match words {
     [] | ["look" | "l"] => :look
+    ["agreements" | "a"] => :agreements
     ["notes"] => :notes
     ["next" | "n"] => :next
     ["help" | "?"] => :help

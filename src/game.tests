@@ -64,3 +64,17 @@ test "a floor's version is the same whoever really wrote the note" {
   expect from_the_major.contains("Mr Tibb replied: \"Eleven.\"")
   expect from_the_major == from_the_cook
 }
+
+test "an agreement shows what each side meant" {
+  expect last_response(["agreements"]) == "Nothing is agreed so far."
+  expect last_response(["5 1", "6 2", "agreements"])
+    == "Major Blount and Mrs Pruett are agreed: \"Only if it is washed.\" Major Blount asked "
+      + "\"May I have your hand?\" Mrs Pruett was answering \"Would you take something in kind?\""
+  expect last_response(["2 1", "6 2", "agreements"]).ends_with("was, for once, answering that.")
+  expect last_response(["n", "2 3", "agreements"]).ends_with("Major Blount was only asking.")
+}
+
+test "a reply that's been puzzled over and repeated still means what it did" {
+  expect last_response(["1 5", "6 3", "7 5", "8 1", "agreements"])
+    .ends_with("Mr Tibb was, for once, answering that.")
+}

@@ -7,7 +7,17 @@ import ./wording { Question, Wording }
 pub type Place = lift | floor(Lodger)
 
 // The player sees which floor's dessert a note came with. The lodgers don't.
-pub data Note { wording: Wording, writer: Lodger, place: Place = :lift }
+pub data Note {
+  wording: Wording,
+  writer: Lodger,
+  written_for: Question? = none,  // The question that its writer was answering.
+  place: Place = :lift,
+}
+
+// A question, and the note that its asker has taken for the answer.
+pub data Agreement { question: Question, note: Note }
+
+pub fn Agreement.is_at_cross_purposes(self) -> Bool { @note.written_for != @question }
 
 // A note's position in `House.notes`.
 pub type NoteId = Int
@@ -15,7 +25,8 @@ pub type NoteId = Int
 pub type House {
   pub readonly day: Day,
   pub readonly notes: List<Note>,  // Every note so far, in the order that they were written.
-  minds: [Mind; 5],                // From the bottom floor up.
+  pub readonly agreements: List<Agreement> = [],  // Those that stand, oldest first.
+  minds: [Mind; 5],  // From the bottom floor up.
 }
   // No note is ever lost or reworded, and one that has been delivered stays where it is.
   claim every method { keeps_notes((old self).notes, @notes) }
@@ -85,7 +96,13 @@ pub fn House.deliver(edit self, id: NoteId, reader: Lodger) -> Reaction {
   @notes[id].place = :floor(reader)
   reaction = @minds[Int(reader)].receive(note.wording)
   if reaction.written_back(note.wording) is some(wording) {
-    @notes.push(Note { wording, writer: reader })
+    @notes.push(Note { wording, writer: reader, written_for: reaction.answered() })
+  }
+
+  match reaction {
+    :fitted(question) => @agreements.push(Agreement { question, note: @notes[id] })
+    :contradicted(conflict) => @agreements.retain(each => each.question != conflict.question)
+    :replied(_, _) | :repeated(_, _) | :puzzled => {}
   }
 
   reaction

@@ -13,7 +13,8 @@ test "each evening puts five more questions in the lift, until Thursday" {
 test "a reply about the rent can answer somebody else" {
   var house = House.new()
   expect house.deliver(4, :pruett) == :replied(:in_kind, :washed)
-  expect house.notes[5] == Note { wording: :reply(:washed), writer: :pruett, place: :lift }
+  expect house.notes[5]
+    == Note { wording: :reply(:washed), writer: :pruett, written_for: :in_kind, place: :lift }
   expect house.deliver(5, :blount) == :fitted(:hand)
   expect house.in_lift() == [0, 1, 2, 3]
   expect house.mind(:tibb).open == [:in_kind]

@@ -1,6 +1,6 @@
 // What the player sees and hears from the bottom of the shaft.
 import ./cast { Lodger }
-import ./house { House, NoteId }
+import ./house { Agreement, House, NoteId }
 import ./mind { Reaction }
 import ./page { Page }
 import ./voice
@@ -9,6 +9,7 @@ const commands: List<(Text, Text)> = [
   ("send 2 to 1", "Stop note 2 at floor 1. \"2 1\" and \"2 pruett\" do the same."),
   ("look", "See the open questions and the lift. So does a blank line."),
   ("read 3", "Read floor 3's version of the correspondence."),
+  ("agreements", "See what has been agreed, and what each side meant."),
   ("notes", "See where every note is."),
   ("next", "Go on to the next day. Notes in the lift will keep."),
   ("help", "See this again."),
@@ -79,6 +80,30 @@ pub fn show_notes(edit page: Page, house: House) {
 
     page.item(label(id), "{note.wording.quoted()} is {place}.")
   }
+}
+
+pub fn show_agreements(edit page: Page, house: House) {
+  if house.agreements.is_empty() { page.say("Nothing is agreed so far.") }
+  for agreement in house.agreements {
+    page.say(
+      "{agreement.question.asker.title} and {partner(agreement)} are agreed: "
+        + agreement.note.wording.quoted()
+    )
+    page.item("  ", "{agreement.question.asker.title} asked \"{agreement.question.words}\"")
+    page.item("  ", other_side(agreement))
+  }
+}
+
+fn partner(agreement: Agreement) -> Text {
+  writer = agreement.note.writer
+  if writer == agreement.question.asker { "a like-minded person" } else { writer.title }
+}
+
+fn other_side(agreement: Agreement) -> Text {
+  writer = agreement.note.writer.title
+  if not agreement.is_at_cross_purposes() { return "{writer} was, for once, answering that." }
+  meant = agreement.note.written_for else return "{writer} was only asking."
+  "{writer} was answering \"{meant.words}\""
 }
 
 // The player counts notes from 1.

@@ -175,3 +175,8 @@ pub fn Reaction.written_back(self, note: Wording) -> Wording? {
     :puzzled => :puzzled(if note is :reply(phrase) { :meaning(phrase) } else { :pardon })
   }
 }
+
+// The question that the note written back is meant to answer.
+pub fn Reaction.answered(self) -> Question? {
+  if self is :replied(question, _) | :repeated(question, _) { question } else { none }
+}

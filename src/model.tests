@@ -56,6 +56,10 @@ fn expect_same(house: House, models: [Model]) {
     expect mind.open.map(question => "{question.words}") == model.open
     expect mind.settled.map(answer => ("{answer.question.words}", answer.note.words()))
       == model.believed
+    expect house.agreements
+        .filter(agreement => agreement.question.asker == lodger)
+        .map(agreement => ("{agreement.question.words}", agreement.note.wording.words()))
+      == model.believed
     expect mind.knows_of_mix_up() == model.knows_of_mix_up
   }
 }
