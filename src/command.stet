@@ -6,6 +6,7 @@ pub type Command =
   | look
   | read_version(Lodger)
   | agreements
+  | wagers
   | notes
   | next
   | help
@@ -24,6 +25,7 @@ pub fn parse(line: Str) -> Command {
   match words {
     [] | ["look" | "l"] => :look
     ["agreements" | "a"] => :agreements
+    ["wagers" | "w"] => :wagers
     ["notes"] => :notes
     ["next" | "n"] => :next
     ["help" | "?"] => :help

@@ -38,6 +38,7 @@ fn Game.obey(edit self, edit page: Page, order: Command) {
       kitchen.show_lift(edit page, @house)
     }
     :agreements => kitchen.show_agreements(edit page, @house)
+    :wagers => kitchen.show_wagers(edit page, @house)
     :notes => kitchen.show_notes(edit page, @house)
     :read_version(lodger) => versions.show_version(edit page, @house.mind(lodger))
     :next => @next_day(edit page)

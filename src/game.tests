@@ -78,3 +78,10 @@ test "a reply that's been puzzled over and repeated still means what it did" {
   expect last_response(["1 5", "6 3", "7 5", "8 1", "agreements"])
     .ends_with("Mr Tibb was, for once, answering that.")
 }
+
+test "the wagers show how things stand" {
+  response = last_response(["1 2", "6 4", "next", "10 1", "12 4", "wagers"])
+  expect response.contains("[ ] Marry off the Major.")
+  expect response.contains("[x] Perfect the pudding.")
+  expect response.ends_with("Agreements at cross purposes: 1. Found out by: nobody.")
+}

@@ -4,12 +4,14 @@ import ./house { Agreement, House, NoteId }
 import ./mind { Reaction }
 import ./page { Page }
 import ./voice
+import ./wagers { Wager }
 
 const commands: List<(Text, Text)> = [
   ("send 2 to 1", "Stop note 2 at floor 1. \"2 1\" and \"2 pruett\" do the same."),
   ("look", "See the open questions and the lift. So does a blank line."),
   ("read 3", "Read floor 3's version of the correspondence."),
   ("agreements", "See what has been agreed, and what each side meant."),
+  ("wagers", "See the five things that Cook bets you can't bring about."),
   ("notes", "See where every note is."),
   ("next", "Go on to the next day. Notes in the lift will keep."),
   ("help", "See this again."),
@@ -22,6 +24,10 @@ pub fn show_welcome(edit page: Page) {
     "You work the food lift at Mrs Pruett's boarding house, where nobody is on speaking "
       + "terms. The lodgers send notes down with their dessert plates, unsigned and in capitals, "
       + "and trust you to stop each one at the right floor."
+  )
+  page.say(
+    "Delivered honestly, they would get nobody anywhere. Cook bets that you can't do better by "
+      + "Thursday. Type wagers for her terms."
   )
 }
 
@@ -104,6 +110,19 @@ fn other_side(agreement: Agreement) -> Text {
   if not agreement.is_at_cross_purposes() { return "{writer} was, for once, answering that." }
   meant = agreement.note.written_for else return "{writer} was only asking."
   "{writer} was answering \"{meant.words}\""
+}
+
+pub fn show_wagers(edit page: Page, house: House) {
+  page.say("Cook's wagers, ticked if they're won as things stand:")
+  for wager in Wager.all {
+    page.item(if wager.is_won(house) { "  [x] " } else { "  [ ] " }, wager.terms())
+  }
+
+  knowing = wagers.in_the_know(house).map(lodger => lodger.title)
+  page.say(
+    "Agreements at cross purposes: {wagers.cross_purposes(house)}. Found out by: "
+      + if knowing.is_empty() { "nobody." } else { "{knowing.join(", ")}." }
+  )
 }
 
 // The player counts notes from 1.

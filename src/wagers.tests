@@ -1,0 +1,60 @@
+import ./playing { house_after, perfect_week }
+
+fn won(house: House) -> List<Wager> { Wager.all.filter(wager => wager.is_won(house)) }
+
+fn lost_after(moves: Str) -> List<Wager> {
+  house = house_after(moves)
+  Wager.all.filter(wager => not wager.is_won(house))
+}
+
+test "doing nothing wins nothing" { expect won(house_after("next, next, next")).is_empty() }
+
+test "an honest lift settles every question, and wins nothing" {
+  var house = House.new()
+  while not house.is_over() {
+    // The notices are settled first, or they'd take whatever came.
+    today = Question.all
+      .filter(question => question.day == house.day)
+      .sorted_by(question => question.form != :what_words)
+    for question in today {
+      id = house.notes.find_where(note => note.wording == :question(question)) else panic("asked")
+      _ = house.deliver(id, question.meant_for)
+      expect house.deliver(house.notes.size - 1, question.asker) == :fitted(question)
+    }
+
+    house.next_day()
+  }
+
+  expect house.agreements.size == 15 and cross_purposes(house) == 0
+  expect won(house).is_empty()
+}
+
+test "all five can be won in one week" { expect lost_after(perfect_week).is_empty() }
+
+test "one slip loses one wager" {
+  // The Major is refused, or is given another hour.
+  expect lost_after(perfect_week.replace("5 3,", "5 4,")) == [:wedding]
+  expect lost_after(perfect_week.replace("21 4,", "21 5,")) == [:wedding]
+
+  // Mr Tibb is refused, or is given another number.
+  expect lost_after(perfect_week.replace("2 1, 5 3", "2 4, 5 3")) == [:rent]
+  expect lost_after(perfect_week.replace("11 3,", "11 2,")) == [:rent]
+
+  expect lost_after(perfect_week.replace("22 2,", "22 1,")) == [:cat]
+
+  // The stocking isn't washed, or the Major kneels under the bed where the pudding is.
+  expect lost_after(perfect_week.replace("14 1,", "14 5,")) == [:pudding]
+  expect lost_after(perfect_week.replace(" 3 2,", " 3 5,").replace("22 2,", "22 5,")) == [:pudding]
+
+  // Miss Finch is told "On the roof", and then "Over my dead body".
+  expect lost_after("{perfect_week}, 23 2, 27 3") == [:cat, :farce]
+}
+
+test "the farce needs eight agreements at cross purposes" {
+  seven = house_after("1 2, 6 4, 2 1, 5 3, 7 5, 8 2, 3 2, 4 3, next, 10 1, 13 3, 11 3, 16 5, 9 2")
+  expect cross_purposes(seven) == 7 and not Wager.farce.is_won(seven)
+  var eight = copy seven
+  eight.next_day()
+  _ = eight.deliver(14, :pruett)
+  expect Wager.farce.is_won(eight)
+}
