@@ -9,6 +9,7 @@ pub type Command =
   | wagers
   | notes
   | next
+  | again
   | help
   | quit
 
@@ -28,6 +29,7 @@ pub fn parse(line: Str) -> Command {
     ["wagers" | "w"] => :wagers
     ["notes"] => :notes
     ["next" | "n"] => :next
+    ["again"] => :again
     ["help" | "?"] => :help
     ["quit" | "q"] => :quit
     ["read" | "r", ..] => :read_version(parse_floor(words[1..]))

@@ -4,6 +4,7 @@ import ./command { Command }
 import ./house { House, Refusal }
 import ./kitchen
 import ./page { Page }
+import ./thursday
 import ./versions
 
 pub type Game { house: House, pub readonly has_quit: Bool = false }
@@ -42,6 +43,10 @@ fn Game.obey(edit self, edit page: Page, order: Command) {
     :notes => kitchen.show_notes(edit page, @house)
     :read_version(lodger) => versions.show_version(edit page, @house.mind(lodger))
     :next => @next_day(edit page)
+    :again => {
+      @house = House.new()
+      kitchen.show_evening(edit page, @house)
+    }
     :help => kitchen.show_help(edit page)
     :quit => {
       page.say("You hang up your apron. Somewhere above, a bell is still ringing.")
@@ -59,7 +64,13 @@ fn Game.send(edit self, edit page: Page, number: Int, reader: Lodger) {
 
 fn Game.next_day(edit self, edit page: Page) {
   @house.next_day()
-  if @house.is_over() { page.say("THURSDAY.") } else { kitchen.show_evening(edit page, @house) }
+  if @house.is_over() {
+    thursday.show_thursday(edit page, @house)
+    kitchen.show_wagers(edit page, @house)
+    thursday.show_reckoning(edit page, @house)
+  } else {
+    kitchen.show_evening(edit page, @house)
+  }
 }
 
 fn explain(refusal: Refusal) -> Text {

@@ -85,3 +85,7 @@ test "the wagers show how things stand" {
   expect response.contains("[x] Perfect the pudding.")
   expect response.ends_with("Agreements at cross purposes: 1. Found out by: nobody.")
 }
+
+test "the week can be started afresh" {
+  expect last_response(["1 5", "n", "n", "n", "again", "notes"]) == last_response(["notes"])
+}

@@ -14,6 +14,7 @@ const commands: List<(Text, Text)> = [
   ("wagers", "See the five things that Cook bets you can't bring about."),
   ("notes", "See where every note is."),
   ("next", "Go on to the next day. Notes in the lift will keep."),
+  ("again", "Start the week afresh."),
   ("help", "See this again."),
   ("quit", "Give notice."),
 ]
