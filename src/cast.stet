@@ -14,7 +14,7 @@ pub fn Lodger.floor(self) -> Int { Int(self) + 1 }
 pub table Day | title: Str  | dessert: Str {
   monday      | "Monday"    | "treacle tart"
   tuesday     | "Tuesday"   | "blancmange"
-  wednesday   | "Wednesday" | "stewed prunes"
+  wednesday   | "Wednesday" | "prune mould"
   thursday    | "Thursday"  | "kipper pudding"
 }
 

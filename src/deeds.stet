@@ -99,7 +99,7 @@ table on_reply(question: Question, phrase: Phrase) -> Text {
   :call      | :floor_dry =>
     "I have posted myself on the stairs with a blotter, and take a reading every quarter " + "hour."
   :call      | :eleven    => "Eleven hundred hours. I have synchronised my watch with my other watch."
-  :call      | :midnight  => "A night attack! I have blacked my face, and the carnations."
+  :call      | :midnight  => "A night attack! I have muffled my boots, and the carnations."
   :call      | :wobbling  => "She has noticed the knee. I have put it in a splint."
   :call      | :thursday  => "No hour given, so I shall parade from dawn."
 

@@ -39,6 +39,11 @@ pub fn show_help(edit page: Page) {
       + "puzzled. Lodgers are creatures of habit: ask one \"when?\" twice, and you'll hear the same "
       + "thing twice."
   )
+  page.say(
+    "Anything at all answers a \"what shall I...?\" A puzzled note gets the reply again, if you "
+      + "take it to whoever wrote that. And a second, different answer to a settled question "
+      + "reopens it, but gives the game away."
+  )
   page.say("You can type:")
   for (command, effect) in commands { page.item("  {command.pad_end(13)}", effect) }
 }
