@@ -85,6 +85,7 @@ pub fn House.deliver(edit self, id: NoteId, reader: Lodger) -> Reaction {
   claim if succeeds and result is :fitted(_) { @notes.size == (old @notes).size }
   claim if succeeds and result is not :fitted(_) {
     @notes.size == (old @notes).size + 1
+      and @notes[@notes.size - 1].wording == result.written_back(@notes[id].wording)
       and @notes[@notes.size - 1].writer == reader
       and @notes[@notes.size - 1].place == :lift
   }
@@ -125,6 +126,9 @@ fn House.serve_dessert(edit self) {
 }
 
 pub fn House.in_lift(self) -> List<NoteId> {
+  // No note is stranded out of the player's sight, or shown in the lift after it has left.
+  claim every id, note in @notes { result.has(id) == (note.place == :lift) }
+
   var ids = List<NoteId>()
   for id, note in @notes {
     if note.place == :lift { ids.push(id) }

@@ -155,6 +155,15 @@ fn Mind.conflict_with(self, second: Phrase) -> Conflict? {
 }
 
 pub fn Mind.knows_of_mix_up(self) -> Bool {
+  // Nobody is suspicious unless they hold two notes that disagree about one question.
+  claim if result {
+    any earlier in @diary {
+      earlier is :received(first, :fitted(question)) and any later in @diary {
+        later is :received(second, _) and second != first and second.could_answer(question)
+      }
+    }
+  }
+
   @diary.any(entry => entry is :received(_, :contradicted(_)))
 }
 
