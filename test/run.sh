@@ -5,3 +5,22 @@ set -e
 printf '5 pruett\n6 blount\nquit\n' | "$PROGRAM" > out
 grep -qF 'Major Blount reads: "Only if it is washed."' out
 grep -qF 'That settles "May I have your hand?"' out
+
+# A whole week, which wins every wager.
+tr , '\n' <<'MOVES' | "$PROGRAM" > out
+1 2, 6 4, 2 1, 5 3, 7 5, 8 2, 3 2, 4 3, next
+14 1, 16 4, 10 1, 13 3, 11 3, 17 5, 12 5, 18 2, next
+15 1, 20 4, 21 4, 24 1, 25 2, 22 2, 26 3, 9 4, next
+read 1, read 2, read 3, read 4, read 5, agreements, notes
+MOVES
+grep -qF "You have won 5 of Cook's 5 wagers." out
+grep -qF 'FLOOR 5, ACCORDING TO MR TIBB' out
+awk 'length > 78 { print "too wide: " $0; exit 1 }' out
+
+# Puzzlement has no limit: Miss Finch is sent her own last note 20,000 times.
+awk 'BEGIN { print "1 5"; for (n = 6; n < 20006; n++) print n, 3; print "read 3" }' | "$PROGRAM" > out
+[ "$(grep -c '^A note came:' out)" = 20000 ]
+
+# Nor has the length of a line.
+{ head -c 10000000 /dev/zero | tr '\0' x; printf '\n1 5\n'; } | "$PROGRAM" > out
+grep -qF 'Back comes: "Thursday."' out
