@@ -17,3 +17,25 @@
 4. No note is ignored. One that answers nothing gets a note back.
 5. Nobody learns of a mix-up without receiving conflicting information.
 6. A floor's version of the correspondence tells only what that floor sent and received.
+
+## Other rules
+- A lodger's reply depends only on the form of the question: whether, when, where, how many or what.
+- "Eleven" answers when and how many. "Over my dead body" answers whether and where.
+- Any note at all, even a question or a puzzled note, answers an open "What shall I...?" A question
+  that's used up in that way gets no reply, and stays open for its asker.
+- A note can go to its own writer's floor, and is treated like any other. A lodger doesn't reply to
+  their own question, but is puzzled by it.
+- A lodger believes that an answer came from whoever they meant to ask.
+- A puzzled note that quotes a reply gets that reply again, on a new note, from anyone who has
+  written those words. If it quotes two, it's about the second. Anyone else begs its pardon.
+- A reply conflicts with the most recently settled question that it could answer, unless the lodger
+  already believes those same words. Nothing conflicts with the answer to a "What shall I...?"
+- A conflict cancels that agreement, and makes the question the lodger's latest open one. They know
+  of a mix-up for the rest of the week, but tell nobody.
+- Notes stay in the lift, and questions stay open, from one evening to the next. On Thursday nothing
+  can be delivered, but everything can still be read.
+- An agreement is at cross purposes unless its note was written in answer to that very question.
+- For the wagers, "a yes of some sort" is "Yes, and the sooner the better" or "Only if it is washed".
+  Two lodgers have the same time, place or number only if they were given the same words.
+- The Major kneels wherever he was told to, accepted or not, except "Over my dead body".
+- The game ends with `quit` or the end of its input, and exits with 0.
