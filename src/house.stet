@@ -1,5 +1,4 @@
 // The house: where every note is, and what each lodger has made of them.
-import arrays
 import ./cast { Day, Lodger }
 import ./mind { Mind, Reaction }
 import ./wording { Question, Wording }
@@ -51,7 +50,8 @@ spec fn keeps_notes(before: [Note], after: [Note]) -> Bool {
 pub type Refusal = no_such_note | already_delivered(Lodger) | week_is_over
 
 pub fn House.new() -> House {
-  var house = House { day: :monday, notes: [], minds: arrays.map(Lodger.all, Mind.new) }
+  minds = [Mind(:pruett), Mind(:blount), Mind(:finch), Mind(:aubin), Mind(:tibb)]
+  var house = House { day: :monday, notes: [], minds }
   house.serve_dessert()
   house
 }

@@ -26,3 +26,8 @@ test "only a note that's in the lift can be delivered" {
   _ = house.deliver(0, :tibb)
   expect house.deliver(0, :finch) fails :already_delivered(:tibb)
 }
+
+test "each lodger lives on their own floor" {
+  lodger = each(Lodger.all)
+  expect House.new().mind(lodger).lodger == lodger
+}
