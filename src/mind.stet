@@ -90,6 +90,28 @@ spec fn is_latest_fit(open: [Question], at: Int, note: Wording) -> Bool {
     and every later in at + 1..open.size { not note.could_answer(open[later]) }
 }
 
+// Whether the note is somebody else's question, or asks about words that this lodger wrote.
+spec fn is_owed_reply(mind: Mind, note: Wording) -> Bool {
+  match note {
+    :question(question) => question.asker != mind.lodger
+    :puzzled(:meaning(phrase) | :which(_, phrase)) =>
+      mind.diary.any(entry => is_reply_with(entry, phrase))
+    :puzzled(:pardon) | :reply(_) => false
+  }
+}
+
+spec fn is_reply_with(entry: Entry, phrase: Phrase) -> Bool {
+  entry is :received(_, :replied(_, written)) and written == phrase
+}
+
+spec fn asks_about(note: Wording, phrase: Phrase) -> Bool {
+  note is :puzzled(:meaning(quoted) | :which(_, quoted)) and quoted == phrase
+}
+
+spec fn could_replace(note: Wording, answer: Answer) -> Bool {
+  answer.question.form != :what_words and note.could_answer(answer.question)
+}
+
 pub fn Mind.receive(edit self, note: Wording) -> Reaction {
   // A note is fitted whenever it can be, to the latest question, and only that one is closed.
   claim (result is :fitted(_)) == (old @open).any(question => note.could_answer(question))
@@ -102,6 +124,49 @@ pub fn Mind.receive(edit self, note: Wording) -> Reaction {
   // Nobody acts on nonsense, or on an answer to something that they weren't wondering about.
   claim if result is :fitted(question) { (old @open).has(question) and note.could_answer(question) }
   claim @diary == old @diary + [:received(note, result)]
+
+  // Only an answer or a conflict changes what's open or what's believed, and only for one question.
+  claim match result {
+    :fitted(question) => @settled == old @settled + [Answer { question, note }]
+    :contradicted(conflict) => @open == old @open + [conflict.question]
+      and @settled == (old @settled).filter(answer => answer.question != conflict.question)
+    :replied(_, _) | :repeated(_, _) | :puzzled => @open == old @open and @settled == old @settled
+  }
+
+  // A note that fits nothing gets a puzzled note back, unless it's owed a reply.
+  claim if result is not :fitted(_) {
+    if is_owed_reply(old self, note) {
+      result.written_back(note) is some(:reply(_))
+    } else {
+      result.written_back(note) is some(:puzzled(_))
+    }
+  }
+
+  // A reply is the lodger's usual one, and a repeat is of what they last answered in those words.
+  claim if result is :replied(question, phrase) {
+    note == :question(question) and phrase == usual_reply(@lodger, question.form)
+  }
+
+  claim if result is :repeated(question, phrase) {
+    asks_about(note, phrase)
+      and (old @diary).last_where(entry => is_reply_with(entry, phrase))
+        is some(:received(_, :replied(answered, _)))
+      and answered == question
+  }
+
+  // New words that fit no open question reopen the latest settled one that they could answer.
+  claim (result is :contradicted(_))
+    == (result is not :fitted(_)
+      and (old @settled).all(answer => answer.note != note)
+      and (old @settled).any(answer => could_replace(note, answer)))
+  claim if result is :contradicted(conflict) {
+    (old @settled).last_where(answer => could_replace(note, answer))
+      == Answer { question: conflict.question, note: :reply(conflict.first) }
+  }
+
+  // None of this can crash, and the lodger is still who they were.
+  claim never panics
+  claim @lodger == old @lodger
 
   reaction: Reaction = match @open.find_last_where(question => note.could_answer(question)) {
     some(at) => :fitted(@open.remove(at))
@@ -164,6 +229,11 @@ pub fn Mind.knows_of_mix_up(self) -> Bool {
     }
   }
 
+  // Whoever has met a conflict knows for good, since a diary only grows.
+  claim every entry in @diary {
+    if entry is :received(_, :contradicted(_)) { result }
+  }
+
   @diary.any(entry => entry is :received(_, :contradicted(_)))
 }
 
@@ -176,6 +246,7 @@ pub fn Mind.answer_to(self, question: Question) -> Wording? {
 pub fn Reaction.written_back(self, note: Wording) -> Wording? {
   claim (result is none) == (self is :fitted(_))
   claim if self is :puzzled | :contradicted(_) { result is some(:puzzled(_)) }
+  claim if self is :replied(_, phrase) | :repeated(_, phrase) { result == Wording.reply(phrase) }
 
   match self {
     :fitted(_) => none
