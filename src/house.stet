@@ -1,6 +1,6 @@
 // The house: where every note is, and what each lodger has made of them.
 import ./cast { Day, Lodger }
-import ./mind { Mind, Reaction }
+import ./mind { Entry, Mind, Reaction }
 import ./wording { Question, Wording }
 
 pub type Place = lift | floor(Lodger)
@@ -30,6 +30,12 @@ pub type House {
   // No note is ever lost or reworded, and one that has been delivered stays where it is.
   claim every method { keeps_notes((old self).notes, @notes) }
 
+  // Each lodger lives on their own floor, and has asked just their questions for the days so far.
+  claim every lodger: Lodger { @minds[Int(lodger)].lodger == lodger }
+  claim every question: Question {
+    @minds[Int(question.asker)].diary.has(:asked(question)) == (Int(question.day) <= Int(@day))
+  }
+
   // Whatever a lodger remembers receiving is a note that lies on their own floor.
   claim every lodger: Lodger {
     every entry in @minds[Int(lodger)].diary {
@@ -50,10 +56,10 @@ spec fn keeps_notes(before: [Note], after: [Note]) -> Bool {
 pub type Refusal = no_such_note | already_delivered(Lodger) | week_is_over
 
 pub fn House.new() -> House {
-  minds = [Mind(:pruett), Mind(:blount), Mind(:finch), Mind(:aubin), Mind(:tibb)]
-  var house = House { day: :monday, notes: [], minds }
-  house.serve_dessert()
-  house
+  var minds = [Mind(:pruett), Mind(:blount), Mind(:finch), Mind(:aubin), Mind(:tibb)]
+  var notes = List<Note>()
+  serve_dessert(:monday, edit minds, edit notes)
+  House { day: :monday, notes, minds }
 }
 
 pub fn House.mind(self, lodger: Lodger) -> read Mind { @minds[Int(lodger)] }
@@ -111,17 +117,64 @@ pub fn House.deliver(edit self, id: NoteId, reader: Lodger) -> Reaction {
 
 // Moves on to the next day. Notes that are still in the lift stay there.
 pub fn House.next_day(edit self) {
+  // The days go by one at a time until Thursday, and a refusal changes nothing.
+  claim succeeds == (old @day != :thursday)
+  claim if fails { identical(self, old self) }
+  claim if succeeds { Int(@day) == Int(old @day) + 1 }
+  claim never panics
+
+  // All that happens overnight is that the new day's questions are asked.
   claim every id, note in old @notes { @notes[id] == note }
+  claim if succeeds { @notes == old @notes + notes_asking(Question.all, @day) }
+  claim if succeeds { have_only_asked(old @minds, @minds, Question.all, @day) }
+  claim @agreements == old @agreements
 
   @day = Day.all.get(Int(@day) + 1) else fail Refusal.week_is_over
-  @serve_dessert()
+  serve_dessert(@day, edit @minds, edit @notes)
 }
 
-fn House.serve_dessert(edit self) {
-  for question in Question.all {
-    if question.day != @day { continue }
-    @minds[Int(question.asker)].ask(question)
-    @notes.push(Note { wording: :question(question), writer: question.asker })
+// This takes the fields, and not the house, whose claims don't hold until the questions are asked.
+fn serve_dessert(day: Day, edit minds: [Mind; 5], edit notes: List<Note>) {
+  proved require every lodger: Lodger { minds[Int(lodger)].lodger == lodger }
+  proved require every question: Question {
+    if question.day == day { not minds[Int(question.asker)].diary.has(:asked(question)) }
+  }
+
+  claim notes == old notes + notes_asking(Question.all, day)
+  claim have_only_asked(old minds, minds, Question.all, day)
+
+  for at, question in Question.all {
+    invariant notes == old notes + notes_asking(Question.all[..at], day)
+    invariant have_only_asked(old minds, minds, Question.all[..at], day)
+
+    if question.day != day { continue }
+    minds[Int(question.asker)].ask(question)
+    notes.push(Note { wording: :question(question), writer: question.asker })
+  }
+}
+
+// A note in the lift for each of these questions that belongs to the day.
+spec fn notes_asking(questions: [Question], day: Day) -> [Note] {
+  questions
+    .filter(question => question.day == day)
+    .map(question => Note { wording: :question(question), writer: question.asker })
+}
+
+// Whether each lodger has asked their own of these questions for the day, and done nothing else.
+spec fn have_only_asked(
+  before: [Mind; 5],
+  after: [Mind; 5],
+  questions: [Question],
+  day: Day,
+) -> Bool {
+  every lodger: Lodger {
+    asked = questions.filter(question => question.day == day and question.asker == lodger)
+    was = before[Int(lodger)]
+    now = after[Int(lodger)]
+    now.lodger == was.lodger
+      and now.open == was.open + asked
+      and now.settled == was.settled
+      and now.diary == was.diary + asked.map(question => Entry.asked(question))
   }
 }
 

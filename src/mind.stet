@@ -24,6 +24,16 @@ pub type Mind {
   pub readonly settled: List<Answer> = [],  // The latest is last.
   pub readonly diary: List<Entry> = [],
 }
+  // Each question that they've asked is either open or settled, just once, and no other is.
+  claim every question: Question {
+    @open.count_of(question) + @settled.count(answer => answer.question == question)
+      == if @diary.has(:asked(question)) { 1 } else { 0 }
+  }
+
+  claim every question: Question {
+    if @diary.has(:asked(question)) { question.asker == @lodger }
+  }
+
   // A lodger only believes what they've been sent.
   claim every answer in @settled { was_told(@diary, answer.question, answer.note) }
 
@@ -76,6 +86,8 @@ claim every lodger: Lodger, form: Form { wording.suits(usual_reply(lodger, form)
 pub fn Mind.new(lodger: Lodger) -> Mind { Mind { lodger } }
 
 pub fn Mind.ask(edit self, question: Question) {
+  proved require question.asker == @lodger and not @diary.has(:asked(question))
+
   claim @open == old @open + [question]
   claim @diary == old @diary + [:asked(question)]
 
