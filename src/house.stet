@@ -1,6 +1,6 @@
 // The house: where every note is, and what each lodger has made of them.
 import ./cast { Day, Lodger }
-import ./mind { Entry, Mind, Reaction }
+import ./mind { Answer, Entry, Mind, Reaction }
 import ./wording { Question, Wording }
 
 pub type Place = lift | floor(Lodger)
@@ -36,6 +36,16 @@ pub type House {
     @minds[Int(question.asker)].diary.has(:asked(question)) == (Int(question.day) <= Int(@day))
   }
 
+  // The agreements are just the answers that the lodgers believe, in the order that they came.
+  claim every lodger: Lodger {
+    agreed_by(@agreements, lodger) == @minds[Int(lodger)].settled
+  }
+
+  // An agreement rests on a real note, which lies on the floor of the lodger who asked.
+  claim every agreement in @agreements {
+    @notes.has(agreement.note) and agreement.note.place == :floor(agreement.question.asker)
+  }
+
   // Whatever a lodger remembers receiving is a note that lies on their own floor.
   claim every lodger: Lodger {
     every entry in @minds[Int(lodger)].diary {
@@ -50,6 +60,26 @@ spec fn keeps_notes(before: [Note], after: [Note]) -> Bool {
     after[id].wording == note.wording
       and after[id].writer == note.writer
       and (note.place == :lift or after[id].place == note.place)
+  }
+}
+
+spec fn agreed_by(agreements: [Agreement], lodger: Lodger) -> [Answer] {
+  agreements
+    .filter(agreement => agreement.question.asker == lodger)
+    .map(agreement => Answer { question: agreement.question, note: agreement.note.wording })
+}
+
+// Canceling a question's agreement takes that answer from its asker, and nothing from anyone else.
+proof fn canceling(agreements: [Agreement], question: Question, lodger: Lodger) {
+  claim agreed_by(agreements.filter(each => each.question != question), lodger)
+    == if lodger == question.asker {
+      agreed_by(agreements, lodger).filter(answer => answer.question != question)
+    } else {
+      agreed_by(agreements, lodger)
+    }
+
+  if not agreements.is_empty() {
+    canceling(agreements[..agreements.size - 1], question, lodger)
   }
 }
 
@@ -96,6 +126,28 @@ pub fn House.deliver(edit self, id: NoteId, reader: Lodger) -> Reaction {
       and @notes[@notes.size - 1].place == :lift
   }
 
+  // That note remembers the question that it answers, which is how cross purposes are told.
+  claim if succeeds and result is :replied(question, _) | :repeated(question, _) {
+    @notes[@notes.size - 1].written_for == question
+  }
+
+  claim if succeeds and result is :contradicted(_) | :puzzled {
+    @notes[@notes.size - 1].written_for is none
+  }
+
+  // An answer makes an agreement on that very note, and a conflict cancels just that question's.
+  claim if succeeds {
+    @agreements == match result {
+      :fitted(question) => old @agreements + [Agreement { question, note: @notes[id] }]
+      :contradicted(conflict) =>
+        (old @agreements).filter(each => each.question != conflict.question)
+      :replied(_, _) | :repeated(_, _) | :puzzled => old @agreements
+    }
+  }
+
+  claim @day == old @day
+  claim never panics
+
   if @is_over() { fail Refusal.week_is_over }
   note = copy (@notes.get(id) else fail Refusal.no_such_note)
   if note.place is :floor(holder) { fail Refusal.already_delivered(holder) }
@@ -108,7 +160,14 @@ pub fn House.deliver(edit self, id: NoteId, reader: Lodger) -> Reaction {
 
   match reaction {
     :fitted(question) => @agreements.push(Agreement { question, note: @notes[id] })
-    :contradicted(conflict) => @agreements.retain(each => each.question != conflict.question)
+    :contradicted(conflict) => {
+      @agreements.retain(each => each.question != conflict.question)
+      prove every lodger: Lodger {
+        agreed_by(@agreements, lodger) == @minds[Int(lodger)].settled
+      } by {
+        canceling(old @agreements, conflict.question, lodger)
+      }
+    }
     :replied(_, _) | :repeated(_, _) | :puzzled => {}
   }
 
