@@ -33,7 +33,7 @@ pub type House {
   // Each lodger lives on their own floor, and has asked just their questions for the days so far.
   claim every lodger: Lodger { @minds[Int(lodger)].lodger == lodger }
   claim every question: Question {
-    @minds[Int(question.asker)].diary.has(:asked(question)) == (Int(question.day) <= Int(@day))
+    is_asked(@minds, question) == (Int(question.day) <= Int(@day))
   }
 
   // The agreements are just the answers that the lodgers believe, in the order that they came.
@@ -54,6 +54,40 @@ pub type House {
       }
     }
   }
+
+  // No note is ignored: they remember every one that lies there, in as many copies as there are.
+  claim every lodger: Lodger, wording: Wording {
+    copies_held(@notes, lodger, wording) == times_read(@minds[Int(lodger)], wording)
+  }
+
+  // Whatever they remember asking, or writing back, is a note in their own hand.
+  claim every question: Question {
+    if is_asked(@minds, question) { has_written(@notes, question.asker, :question(question)) }
+  }
+
+  claim every lodger: Lodger {
+    every entry in @minds[Int(lodger)].diary {
+      if entry is :received(told, reaction) and reaction.written_back(told) is some(wording) {
+        has_written(@notes, lodger, wording)
+      }
+    }
+  }
+
+spec fn is_asked(minds: [Mind; 5], question: Question) -> Bool {
+  minds[Int(question.asker)].diary.has(:asked(question))
+}
+
+spec fn copies_held(notes: [Note], lodger: Lodger, wording: Wording) -> Int {
+  notes.count(note => note.wording == wording and note.place == :floor(lodger))
+}
+
+spec fn times_read(mind: Mind, wording: Wording) -> Int {
+  mind.diary.count(entry => entry is :received(told, _) and told == wording)
+}
+
+spec fn has_written(notes: [Note], lodger: Lodger, wording: Wording) -> Bool {
+  any note in notes { note.wording == wording and note.writer == lodger }
+}
 
 spec fn keeps_notes(before: [Note], after: [Note]) -> Bool {
   before.size <= after.size and every id, note in before {
@@ -94,6 +128,42 @@ pub fn House.new() -> House {
 
 pub fn House.mind(self, lodger: Lodger) -> read Mind { @minds[Int(lodger)] }
 
+// Nobody knows of a mix-up unless two different replies to a question of theirs lie on their floor.
+pub proof fn suspicion_needs_two_replies(house: House, lodger: Lodger) {
+  require house.mind(lodger).knows_of_mix_up()
+
+  claim any question: Question {
+    question.asker == lodger and has_rival_replies(house.notes, question)
+  }
+
+  if house.mind(lodger).diary.first_where(entry => entry is :received(_, :contradicted(_)))
+      is some(:received(_, :contradicted(conflict))) {
+    prove any note in house.notes {
+      note.wording == :reply(conflict.first) and note.place == :floor(lodger)
+    }
+
+    prove any note in house.notes {
+      note.wording == :reply(conflict.second) and note.place == :floor(lodger)
+    }
+
+    prove has_rival_replies(house.notes, conflict.question)
+  }
+}
+
+spec fn has_rival_replies(notes: [Note], question: Question) -> Bool {
+  question.form != :what_words and any first in notes {
+    is_reply_for(first, question) and any second in notes {
+      is_reply_for(second, question) and second.wording != first.wording
+    }
+  }
+}
+
+spec fn is_reply_for(note: Note, question: Question) -> Bool {
+  note.place == :floor(question.asker)
+    and note.wording is :reply(phrase)
+    and wording.suits(phrase, question.form)
+}
+
 pub fn House.is_over(self) -> Bool { @day == :thursday }
 
 // Stops the note at the lodger's floor. Any note that they write back is added to the lift.
@@ -115,6 +185,15 @@ pub fn House.deliver(edit self, id: NoteId, reader: Lodger) -> Reaction {
 
   claim every floor, before in old @minds {
     floor == Int(reader) or identical(@minds[floor], before)
+  }
+
+  // It settles the latest of their open questions that it could answer, if there is one.
+  claim if succeeds {
+    open = (old @minds)[Int(reader)].open
+    match open.last_where(question => @notes[id].wording.could_answer(question)) {
+      some(latest) => result == :fitted(latest)
+      none => result is not :fitted(_)
+    }
   }
 
   // Unless the note was taken as an answer, its reader puts one note in the lift.
@@ -196,11 +275,25 @@ pub fn House.next_day(edit self) {
 fn serve_dessert(day: Day, edit minds: [Mind; 5], edit notes: List<Note>) {
   proved require every lodger: Lodger { minds[Int(lodger)].lodger == lodger }
   proved require every question: Question {
-    if question.day == day { not minds[Int(question.asker)].diary.has(:asked(question)) }
+    if question.day == day { not is_asked(minds, question) }
   }
 
   claim notes == old notes + notes_asking(Question.all, day)
   claim have_only_asked(old minds, minds, Question.all, day)
+
+  // These follow from the two above, in the terms of the house's claims.
+  claim every question: Question {
+    is_asked(minds, question) == (is_asked(old minds, question) or question.day == day)
+  }
+
+  claim every question: Question {
+    if question.day == day { has_written(notes, question.asker, :question(question)) }
+  }
+
+  claim every lodger: Lodger, wording: Wording {
+    copies_held(notes, lodger, wording) == copies_held(old notes, lodger, wording)
+      and times_read(minds[Int(lodger)], wording) == times_read((old minds)[Int(lodger)], wording)
+  }
 
   for at, question in Question.all {
     invariant notes == old notes + notes_asking(Question.all[..at], day)

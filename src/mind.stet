@@ -43,6 +43,8 @@ pub type Mind {
       note == :reply(conflict.second)
         and conflict.first != conflict.second
         and note.could_answer(conflict.question)
+        and conflict.question.asker == @lodger
+        and conflict.question.form != :what_words
         and was_told(@diary, conflict.question, :reply(conflict.first))
     }
   }
