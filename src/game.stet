@@ -1,7 +1,7 @@
 // One sitting of the game: a line comes in, and a page goes out.
 import ./cast { Lodger }
 import ./command { Command }
-import ./house { House, Refusal }
+import ./house { House, Refusal, keeps_notes }
 import ./kitchen
 import ./page { Page }
 import ./thursday
@@ -9,7 +9,11 @@ import ./versions
 
 pub type Game { house: House, pub readonly has_quit: Bool = false }
 
-pub fn Game.new() -> Game { Game { house: House.new() } }
+pub fn Game.new() -> Game {
+  claim identical(result.house, House.new()) and not result.has_quit
+
+  Game { house: House.new() }
+}
 
 pub fn Game.opening(self) -> Text {
   var page = Page.new()
@@ -19,7 +23,30 @@ pub fn Game.opening(self) -> Text {
   page.text()
 }
 
+// What a command does to the house. Only `send`, `next` and `again` do anything.
+spec fn house_after(before: House, order: Command) -> House {
+  var house = before
+  match order {
+    :send(number, reader) => if number >= 1 {
+      _ = house.deliver(number - 1, reader) catch _ { return before }
+    }
+    :next => house.next_day() catch _ { return before }
+    :again => house = House.new()
+    :look | :read_version(_) | :agreements | :wagers | :notes | :help | :quit => {}
+  }
+
+  house
+}
+
 pub fn Game.respond(edit self, line: Str) -> Text {
+  // A line does just what its command says, and one that isn't understood does nothing.
+  claim if command.parse(line) returns order {
+    identical(@house, house_after(old @house, order))
+      and @has_quit == (old @has_quit or order == :quit)
+  } else {
+    identical(self, old self)
+  }
+
   var page = Page.new()
   @obey(edit page, command.parse(line)) catch e {
     page.say(match e {
@@ -32,6 +59,12 @@ pub fn Game.respond(edit self, line: Str) -> Text {
 }
 
 fn Game.obey(edit self, edit page: Page, order: Command) {
+  claim identical(@house, house_after(old @house, order))
+  claim @has_quit == (old @has_quit or order == :quit)
+
+  // Short of starting afresh, nothing that the player does can lose, reword or take back a note.
+  claim order == :again or keeps_notes((old @house).notes, @house.notes)
+
   match order {
     :send(number, reader) => @send(edit page, number, reader)
     :look => {

@@ -89,7 +89,7 @@ spec fn has_written(notes: [Note], lodger: Lodger, wording: Wording) -> Bool {
   any note in notes { note.wording == wording and note.writer == lodger }
 }
 
-spec fn keeps_notes(before: [Note], after: [Note]) -> Bool {
+pub spec fn keeps_notes(before: [Note], after: [Note]) -> Bool {
   before.size <= after.size and every id, note in before {
     after[id].wording == note.wording
       and after[id].writer == note.writer
@@ -120,6 +120,8 @@ proof fn canceling(agreements: [Agreement], question: Question, lodger: Lodger) 
 pub type Refusal = no_such_note | already_delivered(Lodger) | week_is_over
 
 pub fn House.new() -> House {
+  claim result.day == :monday and result.notes == notes_asking(Question.all, :monday)
+
   var minds = [Mind(:pruett), Mind(:blount), Mind(:finch), Mind(:aubin), Mind(:tibb)]
   var notes = List<Note>()
   serve_dessert(:monday, edit minds, edit notes)
