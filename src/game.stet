@@ -39,6 +39,9 @@ spec fn house_after(before: House, order: Command) -> House {
 }
 
 pub fn Game.respond(edit self, line: Str) -> Text {
+  // No line can crash the game, however the week has gone.
+  claim never panics
+
   // A line does just what its command says, and one that isn't understood does nothing.
   claim if command.parse(line) returns order {
     identical(@house, house_after(old @house, order))

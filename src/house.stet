@@ -336,6 +336,10 @@ pub fn House.in_lift(self) -> List<NoteId> {
   // No note is stranded out of the player's sight, or shown in the lift after it has left.
   claim every id, note in @notes { result.has(id) == (note.place == :lift) }
 
+  // Each is a real note, and is listed once, oldest first.
+  claim every id in result { 0 <= id < @notes.size }
+  claim every at in 1..result.size { result[at - 1] < result[at] }
+
   var ids = List<NoteId>()
   for id, note in @notes {
     if note.place == :lift { ids.push(id) }

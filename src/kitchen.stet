@@ -141,6 +141,9 @@ pub fn show_delivery(
   reader: Lodger,
   reaction: Reaction,
 ) {
+  proved require 0 <= id < house.notes.size
+  proved require if reaction is :fitted(question) { house.notes[id].wording.could_answer(question) }
+
   note = house.notes[id].wording
   page.say("Floor {reader.floor()}. {reader.title} reads: {note.quoted()}")
   if reaction is :fitted(question) { page.item("", "That settles \"{question.words}\"") }

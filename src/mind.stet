@@ -37,6 +37,13 @@ pub type Mind {
   // A lodger only believes what they've been sent.
   claim every answer in @settled { was_told(@diary, answer.question, answer.note) }
 
+  // Whatever they've ever taken as an answer could have been one, to a question of their own.
+  claim every entry in @diary {
+    if entry is :received(note, :fitted(question)) {
+      note.could_answer(question) and question.asker == @lodger
+    }
+  }
+
   // Nobody learns of a mix-up without receiving two different replies to one question.
   claim every entry in @diary {
     if entry is :received(note, :contradicted(conflict)) {

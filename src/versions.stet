@@ -20,6 +20,8 @@ pub fn show_version(edit page: Page, mind: Mind) {
 }
 
 fn recollection(lodger: Lodger, note: Wording, reaction: Reaction) -> Text {
+  proved require if reaction is :fitted(question) { note.could_answer(question) }
+
   arrival = match reaction {
     :fitted(question) => "To my \"{question.words}\" {question.meant_for.title} replied:"
     :replied(_, _) | :repeated(_, _) => "I was asked:"

@@ -6,6 +6,8 @@ import ./readings
 import ./wording { Wording }
 
 pub fn remark(reader: Lodger, note: Wording, reaction: Reaction) -> Text {
+  proved require if reaction is :fitted(question) { note.could_answer(question) }
+
   match reaction {
     :fitted(question) => deeds.deed(question, note)
     :replied(question, _) => readings.reading(question, reader)
