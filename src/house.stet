@@ -166,6 +166,19 @@ spec fn is_reply_for(note: Note, question: Question) -> Bool {
     and wording.suits(phrase, question.form)
 }
 
+// What a lodger acts on is what the house has down as agreed.
+pub proof fn belief_is_agreement(house: House, question: Question, note: Wording) {
+  claim (house.mind(question.asker).answer_to(question) == note)
+    == house.agreements.any(each => each.question == question and each.note.wording == note)
+
+  agreed_by_has(house.agreements, question, note)
+}
+
+proof fn agreed_by_has(agreements: [Agreement], question: Question, note: Wording) {
+  claim agreed_by(agreements, question.asker).has(Answer { question, note })
+    == agreements.any(each => each.question == question and each.note.wording == note)
+}
+
 pub fn House.is_over(self) -> Bool { @day == :thursday }
 
 // Stops the note at the lodger's floor. Any note that they write back is added to the lift.

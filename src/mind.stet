@@ -260,6 +260,8 @@ pub fn Mind.knows_of_mix_up(self) -> Bool {
 
 // What the lodger believes to be the answer to their question.
 pub fn Mind.answer_to(self, question: Question) -> Wording? {
+  claim every note: Wording { (result == note) == @settled.has(Answer { question, note }) }
+
   @settled.first_where(answer => answer.question == question)?.note
 }
 

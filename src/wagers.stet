@@ -1,7 +1,7 @@
 // What the player is steering for. Each of the first four needs answers that an honest lift would
 // never bring.
 import ./cast { Lodger }
-import ./house { House }
+import ./house { House, belief_is_agreement }
 import ./wording { Phrase, Question }
 
 const cross_purposes_needed = 8
@@ -28,6 +28,18 @@ pub fn Wager.terms(self) -> Text {
 
 // Whether the wager would be won if Thursday came now.
 pub fn Wager.is_won(self, house: House) -> Bool {
+  // Cook judges by her own terms, and by the same agreements that the player is shown.
+  claim result == match self {
+    :wedding => has_some_yes(house, :hand) and have_same_reply(house, :call, :rent_day)
+    :cat => have_same_reply(house, :gladstone, :cool)
+    :rent => has_some_yes(house, :in_kind) and have_same_reply(house, :verses, :shillings)
+    :pudding => is_agreed(house, :eggs, :eleven)
+      and is_agreed(house, :stocking, :washed)
+      and (is_agreed(house, :kneel, :dead_body) or not have_same_reply(house, :kneel, :cool))
+    :farce => house.agreements.count(each => each.note.written_for != each.question) >= 8
+      and every lodger: Lodger { not house.mind(lodger).knows_of_mix_up() }
+  }
+
   match self {
     :wedding => is_encouraged(house, :hand) and shared_reply(house, :call, :rent_day) is not none
     :cat => shared_reply(house, :gladstone, :cool) is not none
@@ -39,8 +51,30 @@ pub fn Wager.is_won(self, house: House) -> Bool {
   }
 }
 
+spec fn is_agreed(house: House, question: Question, phrase: Phrase) -> Bool {
+  any agreement in house.agreements {
+    agreement.question == question and agreement.note.wording == :reply(phrase)
+  }
+}
+
+spec fn has_some_yes(house: House, question: Question) -> Bool {
+  is_agreed(house, question, :yes) or is_agreed(house, question, :washed)
+}
+
+spec fn have_same_reply(house: House, first: Question, second: Question) -> Bool {
+  any phrase: Phrase {
+    is_agreed(house, first, phrase) and is_agreed(house, second, phrase)
+  }
+}
+
 // The reply that the question's asker is acting on.
 pub fn reply_to(house: House, question: Question) -> Phrase? {
+  claim every phrase: Phrase { (result == phrase) == is_agreed(house, question, phrase) } by {
+    belief_is_agreement(house, question, :reply(phrase))
+  }
+
+  claim if result is some(phrase) { wording.suits(phrase, question.form) }
+
   if house.mind(question.asker).answer_to(question) is some(:reply(phrase)) { phrase } else { none }
 }
 
@@ -56,6 +90,9 @@ pub fn is_encouraged(house: House, question: Question) -> Bool {
 // Whether the Major practises kneeling in the place that another lodger was given. The others take
 // "Over my dead body" to mean the Major's own, which he can't kneel on.
 pub fn major_kneels_at(house: House, question: Question) -> Bool {
+  claim result
+    == (have_same_reply(house, :kneel, question) and not is_agreed(house, :kneel, :dead_body))
+
   shared_reply(house, :kneel, question) is some(place) and place != :dead_body
 }
 
@@ -64,5 +101,7 @@ pub fn cross_purposes(house: House) -> Int {
 }
 
 pub fn in_the_know(house: House) -> List<Lodger> {
+  claim every lodger: Lodger { result.has(lodger) == house.mind(lodger).knows_of_mix_up() }
+
   Lodger.all.filter(lodger => house.mind(lodger).knows_of_mix_up())
 }

@@ -58,3 +58,9 @@ test "the farce needs eight agreements at cross purposes" {
   _ = eight.deliver(14, :pruett)
   expect Wager.farce.is_won(eight)
 }
+
+test "the Major can't kneel over his own dead body, so a pudding there is safe" {
+  house = house_after("1 2, 6 4, 5 2, 2 1, next, 7 2, 8 4, 11 2, next, 14 4")
+  expect shared_reply(house, :kneel, :cool) == :dead_body
+  expect not major_kneels_at(house, :cool) and Wager.pudding.is_won(house)
+}
