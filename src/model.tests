@@ -1,5 +1,4 @@
 // Checks the house against a plain model of the spec, which works on the words of the notes.
-import random
 import ./cast { Lodger }
 import ./house { House }
 import ./playing
@@ -70,13 +69,13 @@ fn ask_todays_questions(house: House, edit models: [Model]) {
   }
 }
 
-test "every lodger agrees with the model through 300 random weeks" {
+test "every lodger agrees with the model through 300 random weeks and 300 scheming ones" {
   var discoveries = 0
-  for seed in 0..300 {
-    var rng = random.new(seed), house = House.new(), models = List.filled(5, Model {})
+  for seed in 0..600 {
+    var house = House.new(), models = List.filled(5, Model {})
     ask_todays_questions(house, edit models)
-    while not house.is_over() {
-      match playing.random_move(house, edit rng) {
+    for move in playing.week(seed) {
+      match move {
         :next_day => {
           house.next_day()
           ask_todays_questions(house, edit models)
@@ -92,9 +91,9 @@ test "every lodger agrees with the model through 300 random weeks" {
       expect_same(house, models)
     }
 
-    discoveries += models.count(model => model.knows_of_mix_up)
+    if seed % 2 == 0 { discoveries += models.count(model => model.knows_of_mix_up) }
   }
 
-  // The weeks have to include lodgers who find out, and lodgers who don't.
+  // The random weeks have to include lodgers who find out, and lodgers who don't.
   expect 100 < discoveries < 900
 }

@@ -2,6 +2,7 @@
 import random
 import ./cast { Lodger }
 import ./house { House, NoteId }
+import ./wording { Phrase, Question }
 
 pub type Move = deliver(NoteId, Lodger) | next_day
 
@@ -10,6 +11,93 @@ pub fn random_move(house: House, edit rng: random.Rng) -> Move {
   id = rng.choice(house.in_lift()) else return :next_day
   if rng.below(30) == 0 { return :next_day }
   :deliver(id, Lodger.all[rng.below(5)])
+}
+
+// A player who is after one reply for each question, and slips now and then. Random moves seldom
+// win a wager, so these weeks are the ones that reach the happy endings and the near misses.
+pub type Schemer { rng: random.Rng, wanted: List<Phrase> }
+
+pub fn Schemer.new(seed: Int) -> Schemer {
+  var rng = random.new(seed), wanted = List<Phrase>()
+  for question in Question.all {
+    replies = Phrase.all.filter(phrase => wording.suits(phrase, question.form))
+    wanted.push(replies[rng.below(replies.size)])
+  }
+
+  // Each thing that a wager asks for is aimed at in most weeks.
+  aims: List<(Question, Phrase)> = [
+    (:hand, [Phrase.yes, :washed][rng.below(2)]),
+    (:in_kind, [Phrase.yes, :washed][rng.below(2)]),
+    (:eggs, :eleven),
+    (:stocking, :washed),
+    (:call, wanted[Int(Question.rent_day)]),
+    (:cool, wanted[Int(Question.gladstone)]),
+    (:verses, wanted[Int(Question.shillings)]),
+  ]
+
+  for (question, phrase) in aims {
+    if rng.below(5) > 0 { wanted[Int(question)] = phrase }
+  }
+
+  Schemer { rng, wanted }
+}
+
+pub fn Schemer.move(edit self, house: House) -> Move {
+  if @rng.below(15) == 0 { return random_move(house, edit @rng) }
+  var helpful = List<Move>()
+  for id in house.in_lift() {
+    for reader in Lodger.all {
+      if @would_help(house, id, reader) { helpful.push(:deliver(id, reader)) }
+    }
+  }
+
+  @rng.choice(helpful) else :next_day
+}
+
+fn Schemer.would_help(self, house: House, id: NoteId, reader: Lodger) -> Bool {
+  note = house.notes[id].wording
+  var mind = copy house.mind(reader)
+  match mind.receive(note) {
+    // A notice would take whatever came, so it's got out of the way with its own question.
+    :fitted(question) if question.form == :what_words => note == :question(question)
+    :fitted(question) => note == :reply(@wanted[Int(question)])
+    :replied(_, phrase) => @is_short_of(house, phrase)
+    :repeated(_, _) | :contradicted(_) | :puzzled => false
+  }
+}
+
+fn Schemer.is_short_of(self, house: House, phrase: Phrase) -> Bool {
+  needed = Question.all.count(question => {
+    @wanted[Int(question)] == phrase and house.mind(question.asker).open.has(question)
+  })
+
+  needed > house.in_lift().count(id => house.notes[id].wording == :reply(phrase))
+}
+
+// The moves of a whole week, up to Thursday. Even seeds play at random, and odd ones scheme.
+pub fn week(seed: Int) -> List<Move> {
+  var rng = random.new(seed), schemer = Schemer.new(seed)
+  var house = House.new(), moves = List<Move>()
+  while not house.is_over() {
+    move = if seed % 2 == 0 { random_move(house, edit rng) } else { schemer.move(house) }
+    play(edit house, move)
+    moves.push(move)
+  }
+
+  moves
+}
+
+pub fn play(edit house: House, move: Move) {
+  match move {
+    :deliver(id, reader) => _ = house.deliver(id, reader)
+    :next_day => house.next_day()
+  }
+}
+
+pub fn house_after_week(seed: Int) -> House {
+  var house = House.new()
+  for move in week(seed) { play(edit house, move) }
+  house
 }
 
 // A week that wins every wager, as "note floor" or "next", up to Wednesday night.

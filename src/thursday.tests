@@ -1,5 +1,6 @@
-import random
-import ./playing { house_after, perfect_week }
+import ./cast { Lodger }
+import ./playing { house_after, house_after_week, perfect_week }
+import ./wording { Question }
 
 fn story(house: House) -> Text {
   var page = Page.new()
@@ -27,22 +28,161 @@ test "two lodgers who are sent to one place meet there" {
   expect story(house_after("next, 7 5, 11 2, next, 15 5, 17 4")).contains("medal to trousers")
 }
 
-test "the story of any week agrees with the wagers" {
-  for seed in 0..500 {
-    var rng = random.new(seed), house = House.new()
-    while not house.is_over() {
-      match playing.random_move(house, edit rng) {
-        :deliver(id, reader) => _ = house.deliver(id, reader)
-        :next_day => house.next_day()
-      }
-    }
+// The words of the answer that stands, or "" if there's none. This reads the agreements, so that it
+// shares nothing with the scenes or the wagers.
+fn told(house: House, question: Question) -> Text {
+  house.agreements.first_where(each => each.question == question)?.note.wording.words() else ""
+}
 
-    expect_story_agrees_with_wagers(house)
+fn is_same(house: House, first: Question, second: Question) -> Bool {
+  told(house, first) != "" and told(house, first) == told(house, second)
+}
+
+fn is_yes(words: Str) -> Bool { words.starts_with("Yes") or words.starts_with("Only if") }
+
+fn is_knelt_in(house: House, question: Question) -> Bool {
+  is_same(house, :kneel, question) and told(house, :kneel) != "Over my dead body."
+}
+
+// Each way that a scene can go, by words that only it has.
+table Ending    | words: Str {
+  teapot        | "looks in the teapot"
+  cat_found     | "in triumph"
+  major_found   | "name and rank"
+  cat_missed    | "just missed him"
+  no_cat        | "There is no cat"
+  knelt_in      | "medal to trousers"
+  gold_medal    | "gold medal"
+  commended     | "Highly Commended"
+  bathful       | "rescued with the oar"
+  too_few_eggs  | "short of eggs"
+  cistern       | "behind the cistern"
+  still_writing | "takes away the table"
+  rent_paid     | "signs his receipt"
+  wrong_sum     | "add it up again"
+  rain          | "looks like rain"
+  left_waiting  | "carnations drop"
+  turned_away   | "doesn't want any"
+  married       | "banns"
+  poster        | "borough council"
+  card          | "The postman reads"
+  hard_look     | "long, hard look"
+  snubbed       | "snubbed"
+  pleased       | "privately pleased"
+}
+
+fn cat_ending(house: House) -> Ending {
+  if told(house, :gladstone) == "" { return :teapot }
+  if is_same(house, :gladstone, :cool) { return :cat_found }
+  if is_knelt_in(house, :gladstone) { return :major_found }
+  if told(house, :cool) == "" { :no_cat } else { :cat_missed }
+}
+
+fn pudding_ending(house: House) -> Ending {
+  if is_knelt_in(house, :cool) { return :knelt_in }
+  if told(house, :eggs).contains("bath") { return :bathful }
+  if told(house, :eggs) != "Eleven." { return :too_few_eggs }
+  if told(house, :stocking).contains("washed") { :gold_medal } else { :commended }
+}
+
+fn rent_ending(house: House) -> Ending {
+  if not is_yes(told(house, :in_kind)) { return :cistern }
+  if told(house, :verses) == "" { return :still_writing }
+  if is_same(house, :verses, :shillings) { :rent_paid } else { :wrong_sum }
+}
+
+fn wedding_ending(house: House) -> Ending {
+  if not is_yes(told(house, :hand)) { return :rain }
+  if told(house, :call) == "" { return :left_waiting }
+  if is_same(house, :call, :rent_day) { :married } else { :turned_away }
+}
+
+fn dinner_ending(house: House) -> Ending {
+  if Lodger.all.any(lodger => house.mind(lodger).knows_of_mix_up()) { return :hard_look }
+  if house.agreements.is_empty() { :snubbed } else { :pleased }
+}
+
+fn endings(house: House) -> List<Ending> {
+  var due: List<Ending> = [
+    cat_ending(house),
+    pudding_ending(house),
+    rent_ending(house),
+    wedding_ending(house),
+  ]
+  if told(house, :poster) != "" { due.push(:poster) }
+  if told(house, :card) != "" { due.push(:card) }
+  due + [dinner_ending(house)]
+}
+
+// The place, time, number or names that go with an ending. Each has to be the right lodger's.
+fn details(house: House, ending: Ending) -> Text {
+  match ending {
+    :cat_found | :major_found | :no_cat => "Miss Finch is {spot(given(house, :gladstone))},"
+    :cat_missed => "Miss Finch is {spot(given(house, :gladstone))}, calling softly. She has just "
+      + "missed him, she is sure. He is {spot(given(house, :cool))},"
+    :rent_paid | :wrong_sum => "\"{told(house, :verses).trim_suffix(".")},\" says he"
+    :turned_away => "{hour(given(house, :call))}, the Major knocks"
+    :married => "{hour(given(house, :rent_day))}, Mrs Pruett is listening"
+    :poster => "who says \"{told(house, :poster)}\""
+    :card => "reads \"{told(house, :card)}\""
+    :hard_look => {
+      knowing = Lodger.all.filter(lodger => house.mind(lodger).knows_of_mix_up())
+      "look from {knowing.map(lodger => lodger.title).join(" and ")}. "
+    }
+    else => ""
   }
+}
+
+fn given(house: House, question: Question) -> Phrase {
+  Phrase.all.first_where(phrase => phrase.words == told(house, question)) else panic("it's settled")
+}
+
+test "the story of any week has the endings that its agreements and wagers call for" {
+  var seen = Set<Ending>()
+  for seed in 0..1000 {
+    house = house_after_week(seed)
+    text = story(house)
+    due = endings(house)
+    expect Ending.all.filter(ending => text.contains(ending.words)) == due
+    expect due.all(ending => text.contains(details(house, ending)))
+    expect_story_agrees_with_wagers(house)
+    seen.extend(due)
+  }
+
+  expect seen.size == Ending.all.size
+}
+
+test "Cook pays for the wagers that were won, and has an opinion to match" {
+  opinions = ["Post Office", "the bowl", "the bowl", "own letters", "own letters", "Foreign Office"]
+  var seen = Set<Int>()
+  for seed in 0..400 {
+    house = house_after_week(seed)
+    won = Wager.all.count(wager => wager.is_won(house))
+    expect story(house).contains("You have won {won} of Cook's 5 wagers.")
+    expect story(house).contains(opinions[won])
+    seen.add(won)
+  }
+
+  expect seen.size == opinions.size
+}
+
+test "the hatch gets a hard look only from those who found out" {
+  expect dinner(house_after("next")) == "At dinner, everybody feels that they've been snubbed."
+  expect dinner(house_after("2 1, 6 2")).contains("privately pleased")
+  expect dinner(house_after("2 1, 5 3, 6 2, 7 2")).contains("hard look from Major Blount. ")
 }
 
 test "every place and every time can be put in a sentence" {
   phrase = each(Phrase.all)
   if wording.suits(phrase, :what_place) { expect not spot(phrase).is_empty() }
   if wording.suits(phrase, :when) { expect not hour(phrase).is_empty() }
+}
+
+test "a place or a time in a sentence is the one in the reply" {
+  phrase = each(Phrase.all.filter(phrase => phrase != :dead_body))
+  last_word = phrase.words.trim_suffix(".").words().last() else panic("a reply has words")
+  if wording.suits(phrase, :what_place) { expect spot(phrase).ends_with(last_word) }
+  if wording.suits(phrase, :when) {
+    expect hour(phrase).lower_ascii().ends_with(last_word.lower_ascii())
+  }
 }

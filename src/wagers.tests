@@ -1,4 +1,4 @@
-import ./playing { house_after, perfect_week }
+import ./playing { house_after, house_after_week, perfect_week }
 
 fn won(house: House) -> List<Wager> { Wager.all.filter(wager => wager.is_won(house)) }
 
@@ -63,4 +63,9 @@ test "the Major can't kneel over his own dead body, so a pudding there is safe" 
   house = house_after("1 2, 6 4, 5 2, 2 1, next, 7 2, 8 4, 11 2, next, 14 4")
   expect shared_reply(house, :kneel, :cool) == :dead_body
   expect not major_kneels_at(house, :cool) and Wager.pudding.is_won(house)
+}
+
+test "scheming wins each wager often, and loses it often" {
+  weeks = List.filled_by(200, at => won(house_after_week(2 * at + 1)))
+  for wager in Wager.all { expect 40 <= weeks.count(wagers => wagers.has(wager)) <= 160 }
 }
