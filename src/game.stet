@@ -3,6 +3,7 @@ import ./cast { Lodger }
 import ./command { Command }
 import ./house { House, Refusal, keeps_notes }
 import ./kitchen
+import ./mind { Mind }
 import ./page { Page }
 import ./thursday
 import ./versions
@@ -38,6 +39,13 @@ spec fn house_after(before: House, order: Command) -> House {
   house
 }
 
+// A floor's version is made from that lodger's mind, and from nothing else in the house.
+spec fn with_version(before: Page, mind: Mind) -> Page {
+  var page = before
+  versions.show_version(edit page, mind)
+  page
+}
+
 pub fn Game.respond(edit self, line: Str) -> Text {
   // No line can crash the game, however the week has gone.
   claim never panics
@@ -48,6 +56,11 @@ pub fn Game.respond(edit self, line: Str) -> Text {
       and @has_quit == (old @has_quit or order == :quit)
   } else {
     identical(self, old self)
+  }
+
+  // `read` prints that floor's version, and nothing more.
+  claim if command.parse(line) returns :read_version(lodger) {
+    result == with_version(Page.new(), @house.mind(lodger)).text()
   }
 
   var page = Page.new()
@@ -64,6 +77,9 @@ pub fn Game.respond(edit self, line: Str) -> Text {
 fn Game.obey(edit self, edit page: Page, order: Command) {
   claim identical(@house, house_after(old @house, order))
   claim @has_quit == (old @has_quit or order == :quit)
+  claim if order is :read_version(lodger) {
+    succeeds and page == with_version(old page, @house.mind(lodger))
+  }
 
   // Short of starting afresh, nothing that the player does can lose, reword or take back a note.
   claim order == :again or keeps_notes((old @house).notes, @house.notes)

@@ -1,8 +1,10 @@
+import ./playing { unwrapped }
+
 // Plays the lines, and returns the response to the last, with its layout removed.
 fn last_response(lines: [Str]) -> Text {
   var game = Game.new(), response = ""
   for line in lines { response = game.respond(line) }
-  response.words().filter(word => word != "|").join(" ")
+  unwrapped(response)
 }
 
 test "a delivery shows the note that comes back" {

@@ -116,3 +116,6 @@ pub fn house_after(moves: Str) -> House {
 
   house
 }
+
+// The words of a page, with its layout removed.
+pub fn unwrapped(text: Str) -> Text { text.words().filter(word => word != "|").join(" ") }

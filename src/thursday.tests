@@ -1,12 +1,12 @@
 import ./cast { Lodger }
-import ./playing { house_after, house_after_week, perfect_week }
+import ./playing { house_after, house_after_week, perfect_week, unwrapped }
 import ./wording { Question }
 
 fn story(house: House) -> Text {
   var page = Page.new()
   show_thursday(edit page, house)
   show_reckoning(edit page, house)
-  page.text().words().list().join(" ")
+  unwrapped(page.text())
 }
 
 fn expect_story_agrees_with_wagers(house: House) {
