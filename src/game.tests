@@ -91,3 +91,20 @@ test "the wagers show how things stand" {
 test "the week can be started afresh" {
   expect last_response(["1 5", "n", "n", "n", "again", "notes"]) == last_response(["notes"])
 }
+
+test "look lists each floor's open questions with the latest first" {
+  expect last_response(["n", "n", "look"]).contains(
+    `owes the rent "Is it safe to come down?" "How many sheets would satisfy you?" `
+      + `"Would you take something in kind?" Floor 4`
+  )
+}
+
+test "help lists the commands, and the week goes on as it was" {
+  expect last_response(["1 5", "help"]).contains("You can type: send 2 to 1")
+  expect last_response(["1 5", "n", "help", "notes"]) == last_response(["1 5", "n", "notes"])
+}
+
+test "an empty lift says what to do next" {
+  expect last_response(["1 5", "6 1", "2 1", "7 2", "3 2", "8 3", "4 1", "9 4", "5 1", "10 5"])
+    .ends_with("The lift is empty. Type next.")
+}

@@ -1,0 +1,145 @@
+// Types whole weeks into the game, and checks what it prints against a house that's played beside
+// it.
+import ./cast { Lodger }
+import ./game { Game }
+import ./house { House, Note }
+import ./playing { Move, unwrapped }
+import ./wagers { Wager }
+
+fn typed(move: Move) -> Text {
+  match move {
+    :deliver(id, reader) => "send {id + 1} to {Int(reader) + 1}"
+    :next_day => "next"
+  }
+}
+
+fn quoted(note: Note) -> Text { "\"{note.wording.words()}\"" }
+
+fn floors(house: House) -> Text {
+  var text = "The floors, and their open questions, latest first:"
+  for number in [5, 4, 3, 2, 1] {
+    lodger = Lodger.all[number - 1]
+    text.add(" Floor {number} {lodger.title}, {lodger.role}")
+    for question in house.mind(lodger).open.reversed() { text.add(" \"{question.words}\"") }
+  }
+
+  text
+}
+
+fn lift(house: House) -> Text {
+  var text = ""
+  for id, note in house.notes {
+    if note.place != :lift { continue }
+    text.add(" {id + 1} {quoted(note)} ({note.writer.title}")
+    if note.wording is :question(question) { text.add(", for {question.meant_for.title}") }
+    text.add(")")
+  }
+
+  if text != "" { return "In the lift:{text}" }
+  if house.day == :thursday { "The lift is empty." } else { "The lift is empty. Type next." }
+}
+
+fn places(house: House) -> Text {
+  var text = "Every note so far:"
+  for id, note in house.notes {
+    place = if note.place is :floor(holder) { "with {holder.title}" } else { "in the lift" }
+    text.add(" {id + 1} {quoted(note)} is {place}.")
+  }
+
+  text
+}
+
+fn agreements(house: House) -> Text {
+  if house.agreements.is_empty() { return "Nothing is agreed so far." }
+  told = house.agreements.map(agreement => {
+    asker = agreement.question.asker.title
+    writer = agreement.note.writer.title
+    partner: Str = if writer == asker { "a like-minded person" } else { writer }
+    meaning: Text = match agreement.note.written_for {
+      none => "was only asking."
+      some(meant) if meant == agreement.question => "was, for once, answering that."
+      some(meant) => "was answering \"{meant.words}\""
+    }
+
+    "{asker} and {partner} are agreed: {quoted(agreement.note)} {asker} asked "
+      + "\"{agreement.question.words}\" {writer} {meaning}"
+  })
+
+  told.join(" ")
+}
+
+fn standing(house: House) -> Text {
+  var text = "Cook's wagers, ticked if they're won as things stand:"
+  for wager in Wager.all {
+    text.add(" [{if wager.is_won(house) { "x" } else { " " }}] {wager.terms()}")
+  }
+
+  crossed = house.agreements.count(agreement => agreement.note.written_for != agreement.question)
+  knowing = Lodger.all.filter(lodger => house.mind(lodger).knows_of_mix_up())
+  names: Text = if knowing.is_empty() {
+    "nobody"
+  } else {
+    knowing.map(lodger => lodger.title).join(", ")
+  }
+
+  "{text} Agreements at cross purposes: {crossed}. Found out by: {names}."
+}
+
+// Every page has to fit the screen, whatever it says.
+fn shown(edit game: Game, line: Str) -> Text {
+  page = game.respond(line)
+  expect page.lines().all(row => row.size <= 78)
+  unwrapped(page)
+}
+
+test "what the player is shown is how the house stands, after every move" {
+  for seed in 0..60 {
+    var game = Game.new(), house = House.new()
+    for move in playing.week(seed) {
+      _ = shown(edit game, typed(move))
+      playing.play(edit house, move)
+      expect shown(edit game, "look") == "{floors(house)} {lift(house)}"
+      expect shown(edit game, "notes") == places(house)
+      expect shown(edit game, "agreements") == agreements(house)
+      expect shown(edit game, "wagers") == standing(house)
+    }
+
+    for lodger in Lodger.all {
+      expect shown(edit game, "read {lodger.name}").starts_with("FLOOR {Int(lodger) + 1}, ")
+    }
+  }
+}
+
+test "each move is reported as it happened" {
+  for seed in 0..200 {
+    var game = Game.new(), house = House.new()
+    for move in playing.week(seed) {
+      report = shown(edit game, typed(move))
+      :deliver(id, reader) = move else {
+        house.next_day()
+        expect report.starts_with(house.day.title.upper_ascii())
+        if house.is_over() {
+          expect report.contains("{standing(house)} You have won")
+        } else {
+          expect report.ends_with("{floors(house)} {lift(house)}")
+        }
+
+        continue
+      }
+
+      reaction = house.deliver(id, reader)
+      opening = "Floor {Int(reader) + 1}. {reader.title} reads: {quoted(house.notes[id])} "
+      if reaction is :fitted(question) {
+        expect report.starts_with("{opening}That settles \"{question.words}\"")
+        expect report.ends_with(lift(house)) and not report.contains("Back comes")
+      } else {
+        expect report.starts_with(opening) and not report.contains("That settles")
+        expect report.ends_with(
+          "Back comes: {quoted(house.notes[house.notes.size - 1])} {lift(house)}"
+        )
+      }
+
+      expect report.contains("{reader.title} knows of a mix-up") == (reaction is :contradicted(_))
+    }
+  }
+}
