@@ -8,6 +8,23 @@ test "a lodger can be named as the game names them" {
   expect parse("1 {each(lodger.title, lodger.name)}") == :send(1, lodger)
 }
 
+test "each command has its own word, and most have a short one" {
+  expect parse(each("look", "l")) == :look
+  expect parse(each("read 2", "r 2")) == :read_version(:blount)
+  expect parse(each("agreements", "a")) == :agreements
+  expect parse(each("wagers", "w")) == :wagers
+  expect parse("notes") == :notes
+  expect parse(each("next", "n")) == :next
+  expect parse("again") == :again
+  expect parse(each("help", "?")) == :help
+  expect parse(each("quit", "q")) == :quit
+}
+
+test "a floor can be named by its number" {
+  number = each(1..=5)
+  expect parse("7 {number}") == :send(7, Lodger.all[number - 1])
+}
+
 expect parse("") == :look
 expect parse("Next") == :next
 expect parse("read floor 3") == :read_version(:finch)

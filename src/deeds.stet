@@ -140,3 +140,9 @@ test "every reply that could answer a question has a deed of its own" {
 }
 
 expect deed(:card, :question(:hand)).ends_with("green: MAY I HAVE YOUR HAND?")
+
+test "a notice has the very words that were sent" {
+  phrase = each(Phrase.all)
+  expect deed(each(Question.poster, Question.card), :reply(phrase))
+    .ends_with(phrase.words.upper_ascii())
+}

@@ -104,7 +104,24 @@ test "help lists the commands, and the week goes on as it was" {
   expect last_response(["1 5", "n", "help", "notes"]) == last_response(["1 5", "n", "notes"])
 }
 
-test "an empty lift says what to do next" {
-  expect last_response(["1 5", "6 1", "2 1", "7 2", "3 2", "8 3", "4 1", "9 4", "5 1", "10 5"])
-    .ends_with("The lift is empty. Type next.")
+test "an empty lift says what to do next, until Thursday" {
+  monday = "1 5, 6 1, 2 1, 7 2, 3 2, 8 3, 4 1, 9 4, 5 1, 10 5"
+  expect last_response(monday.split(',').list()).ends_with("The lift is empty. Type next.")
+
+  week = "{monday}, n, 13 3, 11 5, 16 1, 12 3, 17 2, 14 3, 18 4, 15 1, 19 5, "
+    + "n, 20 1, 21 1, 25 2, 22 4, 26 3, 23 1, 27 4, 24 2, 28 5, n, look"
+  expect last_response(week.split(',').list()).ends_with("The lift is empty.")
+}
+
+test "the game opens with the help and Monday evening, and again goes back to that evening" {
+  opening = unwrapped(Game.new().opening())
+  monday = last_response(["1 5", "n", "again"])
+  expect monday.starts_with("MONDAY EVENING") and monday.ends_with(last_response(["look"]))
+  expect opening.starts_with("NOTES IN THE DUMBWAITER")
+  expect opening.ends_with("{last_response(["help"])} {monday}")
+}
+
+test "a lodger who is sent their own question doesn't answer it" {
+  expect last_response(["1 1"])
+    .contains(`That is just what I have been wondering myself. Back comes: "I beg your pardon?"`)
 }

@@ -23,3 +23,16 @@ test "the game ends with its input, and takes no arguments" with scenarios {
     expect run_command("--help").stdout.contains("usage")
   })
 }
+
+test "the program prints one game's response to each line, and nothing else" with scenarios {
+  lines: List<Str> = [
+    "5 1", "", "prunes", "6 2", "6 3", " ", "help", "next", "read 2", "notes", "quit",
+  ]
+  var game = Game.new(), transcript = "{game.opening()}\n\n"
+  for line in lines { transcript.add("{game.respond(line)}\n\n") }
+  scenarios.run(main, autostart: false, () => {
+    ended = run_command("", input: lines.join("\n"))
+    expect ended.exit_code == 0 and ended.stderr == ""
+    expect ended.stdout == transcript
+  })
+}

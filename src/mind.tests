@@ -85,3 +85,18 @@ test "a lodger who is asked about their own words writes them again" {
   expect reaction.written_back(query) == Wording.reply(:thursday)
   expect not tibb.knows_of_mix_up()
 }
+
+// The prose in readings.stet leads up to these very replies, and a player plans by them.
+test "each lodger has a habit for whether, when, where, how many and what" {
+  habits: List<(Lodger, List<Phrase>)> = [
+    (:pruett, [:washed, :floor_dry, :cupboard, :one, :no]),
+    (:blount, [:dead_body, :eleven, :roof, :nil, :dead_body]),
+    (:finch, [:yes, :midnight, :vicarage, :two, :vicarage]),
+    (:aubin, [:no, :wobbling, :cupboard, :eleven, :eleven]),
+    (:tibb, [:mother, :thursday, :bed, :bath, :thursday]),
+  ]
+
+  for (lodger, replies) in habits {
+    expect Form.all.map(form => usual_reply(lodger, form)) == replies
+  }
+}
