@@ -103,20 +103,6 @@ spec fn agreed_by(agreements: [Agreement], lodger: Lodger) -> [Answer] {
     .map(agreement => Answer { question: agreement.question, note: agreement.note.wording })
 }
 
-// Canceling a question's agreement takes that answer from its asker, and nothing from anyone else.
-proof fn canceling(agreements: [Agreement], question: Question, lodger: Lodger) {
-  claim agreed_by(agreements.filter(each => each.question != question), lodger)
-    == if lodger == question.asker {
-      agreed_by(agreements, lodger).filter(answer => answer.question != question)
-    } else {
-      agreed_by(agreements, lodger)
-    }
-
-  if not agreements.is_empty() {
-    canceling(agreements[..agreements.size - 1], question, lodger)
-  }
-}
-
 pub type Refusal = no_such_note | already_delivered(Lodger) | week_is_over
 
 pub fn House.new() -> House {
@@ -129,55 +115,6 @@ pub fn House.new() -> House {
 }
 
 pub fn House.mind(self, lodger: Lodger) -> read Mind { @minds[Int(lodger)] }
-
-// Nobody knows of a mix-up unless two different replies to a question of theirs lie on their floor.
-pub proof fn suspicion_needs_two_replies(house: House, lodger: Lodger) {
-  require house.mind(lodger).knows_of_mix_up()
-
-  claim any question: Question {
-    question.asker == lodger and has_rival_replies(house.notes, question)
-  }
-
-  if house.mind(lodger).diary.first_where(entry => entry is :received(_, :contradicted(_)))
-      is some(:received(_, :contradicted(conflict))) {
-    prove any note in house.notes {
-      note.wording == :reply(conflict.first) and note.place == :floor(lodger)
-    }
-
-    prove any note in house.notes {
-      note.wording == :reply(conflict.second) and note.place == :floor(lodger)
-    }
-
-    prove has_rival_replies(house.notes, conflict.question)
-  }
-}
-
-spec fn has_rival_replies(notes: [Note], question: Question) -> Bool {
-  question.form != :what_words and any first in notes {
-    is_reply_for(first, question) and any second in notes {
-      is_reply_for(second, question) and second.wording != first.wording
-    }
-  }
-}
-
-spec fn is_reply_for(note: Note, question: Question) -> Bool {
-  note.place == :floor(question.asker)
-    and note.wording is :reply(phrase)
-    and wording.suits(phrase, question.form)
-}
-
-// What a lodger acts on is what the house has down as agreed.
-pub proof fn belief_is_agreement(house: House, question: Question, note: Wording) {
-  claim (house.mind(question.asker).answer_to(question) == note)
-    == house.agreements.any(each => each.question == question and each.note.wording == note)
-
-  agreed_by_has(house.agreements, question, note)
-}
-
-proof fn agreed_by_has(agreements: [Agreement], question: Question, note: Wording) {
-  claim agreed_by(agreements, question.asker).has(Answer { question, note })
-    == agreements.any(each => each.question == question and each.note.wording == note)
-}
 
 pub fn House.is_over(self) -> Bool { @day == :thursday }
 
@@ -196,6 +133,10 @@ pub fn House.deliver(edit self, id: NoteId, reader: Lodger) -> Reaction {
   claim if succeeds {
     @minds[Int(reader)].diary
       == (old @minds)[Int(reader)].diary + [:received(@notes[id].wording, result)]
+  }
+
+  claim if succeeds {
+    identical(@minds[Int(reader)], after_reading((old @minds)[Int(reader)], @notes[id].wording))
   }
 
   claim every floor, before in old @minds {
@@ -266,6 +207,12 @@ pub fn House.deliver(edit self, id: NoteId, reader: Lodger) -> Reaction {
   }
 
   reaction
+}
+
+spec fn after_reading(before: Mind, note: Wording) -> Mind {
+  var after = before
+  _ = after.receive(note)
+  after
 }
 
 // Moves on to the next day. Notes that are still in the lift stay there.
@@ -359,4 +306,67 @@ pub fn House.in_lift(self) -> List<NoteId> {
   }
 
   ids
+}
+
+// Nobody knows of a mix-up unless two different replies to a question of theirs lie on their floor.
+pub proof fn suspicion_needs_two_replies(house: House, lodger: Lodger) {
+  require house.mind(lodger).knows_of_mix_up()
+
+  claim any question: Question {
+    question.asker == lodger and has_rival_replies(house.notes, question)
+  }
+
+  if house.mind(lodger).diary.first_where(entry => entry is :received(_, :contradicted(_)))
+      is some(:received(_, :contradicted(conflict))) {
+    prove any note in house.notes {
+      note.wording == :reply(conflict.first) and note.place == :floor(lodger)
+    }
+
+    prove any note in house.notes {
+      note.wording == :reply(conflict.second) and note.place == :floor(lodger)
+    }
+
+    prove has_rival_replies(house.notes, conflict.question)
+  }
+}
+
+spec fn has_rival_replies(notes: [Note], question: Question) -> Bool {
+  question.form != :what_words and any first in notes {
+    is_reply_for(first, question) and any second in notes {
+      is_reply_for(second, question) and second.wording != first.wording
+    }
+  }
+}
+
+spec fn is_reply_for(note: Note, question: Question) -> Bool {
+  note.place == :floor(question.asker)
+    and note.wording is :reply(phrase)
+    and wording.suits(phrase, question.form)
+}
+
+// What a lodger acts on is what the house has down as agreed.
+pub proof fn belief_is_agreement(house: House, question: Question, note: Wording) {
+  claim (house.mind(question.asker).answer_to(question) == note)
+    == house.agreements.any(each => each.question == question and each.note.wording == note)
+
+  agreed_by_has(house.agreements, question, note)
+}
+
+proof fn agreed_by_has(agreements: [Agreement], question: Question, note: Wording) {
+  claim agreed_by(agreements, question.asker).has(Answer { question, note })
+    == agreements.any(each => each.question == question and each.note.wording == note)
+}
+
+// Canceling a question's agreement takes that answer from its asker, and nothing from anyone else.
+proof fn canceling(agreements: [Agreement], question: Question, lodger: Lodger) {
+  claim agreed_by(agreements.filter(each => each.question != question), lodger)
+    == if lodger == question.asker {
+      agreed_by(agreements, lodger).filter(answer => answer.question != question)
+    } else {
+      agreed_by(agreements, lodger)
+    }
+
+  if not agreements.is_empty() {
+    canceling(agreements[..agreements.size - 1], question, lodger)
+  }
 }
