@@ -34,19 +34,50 @@ Type a line at a time. On Monday, try `send 5 to 1` and then `send 6 to 2`:
 Nothing is random, and nothing is saved.
 
 ## What's proved
-- A note's wording never changes, and no note is lost. Each has one place. A delivery moves that
-  note from the lift to the chosen floor, where it stays, and moves no other.
+These are about the state of the game. How that's put into words on the screen is only tested.
+
+**Notes**
+- A note's wording never changes, and no note is lost, until `again` starts a new week. Each has
+  one place. A delivery moves that note from the lift to the chosen floor, where it stays, and moves
+  no other.
 - Any note in the lift can be delivered until Thursday, and a refused delivery changes nothing.
+- `next` moves on one day, and all that happens is that the new day's questions are asked.
+
+**Lodgers**
 - A lodger fits a note to the latest open question that it could answer, whenever there is one.
-  Otherwise they put one note back in the lift.
-- Nobody knows of a mix-up unless two different replies that could answer one question have been
-  delivered to their floor. A delivery changes nothing that the other floors know.
+- Otherwise they put one note back in the lift. It's a reply if they were sent somebody else's
+  question, or were asked about a reply that they've written. In every other case it's puzzled.
+- A note that isn't fitted leaves their questions and answers as they were, unless it's a conflict.
+  It's one just when they don't already believe those words, and it could answer a settled question
+  other than a "What shall I...?" The latest such question is reopened.
+- Each question that has been asked is either open or settled, and never both.
+- Nobody knows of a mix-up unless two different replies that could answer one of their questions
+  have been delivered to their floor. A delivery changes nothing that the other floors know.
+- A lodger remembers receiving just the notes on their floor, and each note that they remember
+  writing is one that they wrote. A floor's version is made from that lodger's mind alone.
+
+**Agreements and wagers**
+- The agreements are just the answers that the lodgers believe, and each rests on a note that lies
+  on its asker's floor.
+- A wager is won just when the agreements that stand meet its terms, and for the fifth, when nobody
+  knows of a mix-up either.
+
+**Commands**
+- Only `send`, `next` and `again` can move a note or change a mind. A line that isn't understood
+  changes nothing.
+- Responding to a line never panics, however the week has gone. That doesn't cover running out of
+  memory, printing the opening, or reading and writing the terminal.
 
 ## What's only tested
-- Which words could grammatically answer which question, and when a conflict does reopen a
-  question. Both are compared with a plain model over random weeks.
-- Whether the note that comes back is a reply, a repeat or a puzzled one.
-- Reading commands, the list of agreements, the wagers, Thursday's scenes and all that's printed,
-  including that a floor's version doesn't depend on other floors.
+The proofs take the first three of these as they find them.
+- Which words could grammatically answer which question. That's compared with a plain model over 600
+  weeks, half of them random and half played to win.
+- Which reply each lodger gives. It's only proved to suit the question.
+- Which command a line is taken for.
+- That the program passes each line to one game, and prints each response.
+- All that's printed. Over many weeks, the tests check the floors, the lift, the notes, the
+  agreements and the wagers after every move, that a version quotes just its own floor's notes and
+  voices its doubts only after a conflict, and that Thursday has the endings that are due.
 
-That the lodgers' prose gives nothing away has only been read over.
+That the rest of the lodgers' prose gives nothing away, and that Cook's terms are worded as they're
+judged, has only been read over.
