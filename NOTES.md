@@ -17,6 +17,8 @@
 4. No note is ignored. One that answers nothing gets a note back.
 5. Nobody learns of a mix-up without receiving conflicting information.
 6. A floor's version of the correspondence tells only what that floor sent and received.
+7. The agreements are just the answers that the lodgers believe.
+8. Only `send`, `next` and `again` can move a note or change a mind.
 
 ## Other rules
 - A lodger's reply depends only on the form of the question: whether, when, where, how many or what.

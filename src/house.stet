@@ -114,7 +114,11 @@ pub fn House.new() -> House {
   House { day: :monday, notes, minds }
 }
 
-pub fn House.mind(self, lodger: Lodger) -> read Mind { @minds[Int(lodger)] }
+pub fn House.mind(self, lodger: Lodger) -> read Mind {
+  claim result.lodger == lodger
+
+  @minds[Int(lodger)]
+}
 
 pub fn House.is_over(self) -> Bool { @day == :thursday }
 
