@@ -103,3 +103,8 @@ test "a version tells a puzzle, a reply, a repeat and an answer apart" {
       + `I wrote back: "What do you mean, 'Thursday'?" `
       + "Nothing ever happens in this house. It is why I have to make things up."
 }
+
+test "M. Aubin takes the Major's dead body for a reply from Mrs Pruett, whom he asked" {
+  expect unwrapped(version(house_after("5 2, next, next, 6 4"), :aubin))
+    .contains(`Mrs Pruett replied: "Over my dead body." She `)
+}
