@@ -1,4 +1,5 @@
-// How each lodger acts on the answer to their own question.
+// How each lodger acts on the answer to their own question. They believe that it came from whoever
+// they meant to ask, whichever lodger is in the habit of writing those words.
 import ./wording { Phrase, Question, Wording }
 
 pub fn deed(question: Question, answer: Wording) -> Text {
@@ -111,7 +112,8 @@ table on_reply(question: Question, phrase: Phrase) -> Text {
   :hope      | :thursday  =>
     "So soon! I have dyed his basket black, but only with something that washes out."
 
-  :cool      | :dead_body => "He offers himself! I shall stand it on the Major during his nap."
+  :cool      | :dead_body =>
+    "She has a dead body? Ah, she means the Major. I shall stand it on him during his nap."
   :cool      | :cupboard  => "Dark, warm and English. It shall rest there under a clean petticoat."
   :cool      | :roof      => "The altitude will do it good. It shall go up beside the chimney."
   :cool      | :vicarage  =>
@@ -119,9 +121,9 @@ table on_reply(question: Question, phrase: Phrase) -> Text {
   :cool      | :bed       => "It shall go beneath mine, where I can hear it settle."
 
   :safe      | :washed    =>
-    "They mean my neck. It seems a high price for a staircase, but I have done the front."
+    "He means my neck. It seems a high price for a staircase, but I have done the front."
   :safe      | :dead_body =>
-    "Somebody is prepared to die for me on the stairs. I shall stay up here, and spare him."
+    "The Major is prepared to die for me on the stairs. I shall stay up here, and spare him."
   :safe      | :yes       => "I went down as far as the aspidistra. It was wonderful. I may go again."
   :safe      | :no        =>
     "I thought not. I have knotted my sheets together, and I'm living on the window box."
