@@ -186,3 +186,11 @@ test "a place or a time in a sentence is the one in the reply" {
     expect hour(phrase).lower_ascii().ends_with(last_word.lower_ascii())
   }
 }
+
+test "a lodger who was given two answers isn't said to have had none" {
+  expect not cat(house_after("3 2, 6 3, 5 2, 7 3")).contains("told nowhere")
+  expect not rent(house_after("5 1, 6 5, next, 11 2, 12 5, 7 4, 13 5")).contains("nobody has told")
+  expect not wedding(house_after("2 1, 5 3, 6 2, 7 2")).contains("had no encouragement")
+  expect not wedding(house_after("2 1, 6 2, next, next, 13 5, 17 2, 1 4, 18 2"))
+    .contains("not been told")
+}
