@@ -194,3 +194,39 @@ test "a lodger who was given two answers isn't said to have had none" {
   expect not wedding(house_after("2 1, 6 2, next, next, 13 5, 17 2, 1 4, 18 2"))
     .contains("not been told")
 }
+
+// This reads the diary, since the agreements forget an answer that a conflict has canceled.
+fn was_ever_answered(house: House, question: Question) -> Bool {
+  house.mind(question.asker).diary
+    .any(entry => entry is :received(_, :fitted(answered)) and answered == question)
+}
+
+// Whether a clause says that something wasn't told, heard or had.
+fn denies_an_answer(scene: Str) -> Bool {
+  scene.lower_ascii().split_in(ascii_set(",.")).any(clause => {
+    clause.words().any(word => word is "no" | "not" | "never" | "nobody" | "nothing" | "nowhere")
+      and clause.words().any(word => word is "told" | "heard" | "had" | "answered" | "given")
+  })
+}
+
+test "no scene says that a lodger went unanswered when they didn't" {
+  var reopened = Set<Question>()
+  for seed in 0..1000 {
+    house = house_after_week(seed)
+    scenes: List<(Text, List<Question>)> = [
+      (cat(house), [:gladstone]),
+      (pudding(house), [:eggs, :stocking]),
+      (rent(house), [:in_kind, :verses]),
+      (wedding(house), [:hand, :call]),
+    ]
+
+    for (scene, questions) in scenes {
+      if not questions.all(question => was_ever_answered(house, question)) { continue }
+      expect not denies_an_answer(scene)
+      reopened.extend(questions.filter(question => told(house, question) == ""))
+    }
+  }
+
+  // Each of those seven questions has to end some week answered, and yet open again.
+  expect reopened.size == 7
+}
