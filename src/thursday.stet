@@ -1,5 +1,6 @@
 // The last day, on which everybody acts on their agreements at once. Nobody receives a note, so
-// nobody may learn of a mix-up in these scenes.
+// nobody may learn of a mix-up in these scenes. A question with no agreement may have had two
+// answers, so the scenes say what a lodger doesn't know, and not what they weren't told.
 import ./house { House }
 import ./page { Page }
 import ./wagers { Wager, is_encouraged, major_kneels_at, reply_to, shared_reply }
@@ -16,7 +17,7 @@ pub fn show_thursday(edit page: Page, house: House) {
 
 fn cat(house: House) -> Text {
   searched = reply_to(house, :gladstone)
-    else return "Miss Finch, having been told nowhere to look, looks in the teapot. Gladstone watches "
+    else return "Miss Finch, who doesn't know where to look, looks in the teapot. Gladstone watches "
       + "her from the top of the wardrobe, and sees no reason to intervene."
 
   found = if Wager.cat.is_won(house) {
@@ -62,7 +63,7 @@ fn rent(house: House) -> Text {
   }
 
   sheets = reply_to(house, :verses)
-    else return "Mr Tibb would pay in verse, but nobody has told him when to stop. He is still "
+    else return "Mr Tibb would pay in verse, but doesn't know when to stop. He is still "
       + "writing when Mrs Pruett takes away the table."
 
   outcome = if Wager.rent.is_won(house) {
@@ -79,12 +80,12 @@ fn rent(house: House) -> Text {
 
 fn wedding(house: House) -> Text {
   if not is_encouraged(house, :hand) {
-    return "The Major, having had no encouragement, passes Mrs Pruett on the stairs and remarks "
+    return "The Major, who has no yes to rely on, passes Mrs Pruett on the stairs and remarks "
       + "that it looks like rain. It is the finest speech of his life, and she fetches in the mats."
   }
 
   time = reply_to(house, :call)
-    else return "The Major has been accepted, but has not been told when to call. He stands to "
+    else return "The Major has been accepted, but doesn't know when to call. He stands to "
       + "attention in his room until the carnations drop."
 
   if not Wager.wedding.is_won(house) {
