@@ -250,6 +250,11 @@ pub fn Mind.knows_of_mix_up(self) -> Bool {
     }
   }
 
+  // Two such notes aren't enough, since each may have found an open question of its own.
+  claim if result {
+    any entry in @diary { entry is :received(_, :contradicted(_)) }
+  }
+
   // Whoever has met a conflict knows for good, since a diary only grows.
   claim every entry in @diary {
     if entry is :received(_, :contradicted(_)) { result }
