@@ -276,6 +276,15 @@ pub fn Reaction.written_back(self, note: Wording) -> Wording? {
   claim if self is :puzzled | :contradicted(_) { result is some(:puzzled(_)) }
   claim if self is :replied(_, phrase) | :repeated(_, phrase) { result == Wording.reply(phrase) }
 
+  // A puzzled note quotes the reply that its writer was sent, after any that it conflicts with.
+  claim every phrase: Phrase {
+    (result == Wording.puzzled(:meaning(phrase))) == (self == :puzzled and note == :reply(phrase))
+  }
+
+  claim if self is :contradicted(conflict) {
+    result == Wording.puzzled(:which(conflict.first, conflict.second))
+  }
+
   match self {
     :fitted(_) => none
     :replied(_, phrase) | :repeated(_, phrase) => :reply(phrase)
