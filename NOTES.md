@@ -8,6 +8,14 @@
   the lodger thought was settled, arriving when no open question could take it.
 - **How does it end?** The spec doesn't say. There are three evenings of notes, and on Thursday
   everything that was agreed comes due.
+- **How loose is "could grammatically answer"?** A reply answers only its own form of question, apart
+  from "Eleven" and "Over my dead body". So "Not while Mother is alive" puzzles a lodger who asked
+  when, and "As soon as it stops wobbling" one who asked whether, though English allows both. A
+  looser grammar would fit more notes, bring more conflicts, and change how the wagers are won.
+- **Should a note that answers nothing count towards the fifth wager?** Cook asks for agreements "in
+  which the two sides mean different questions". But a question or a puzzled note that's taken for a
+  notice counts too, even Miss Finch's own "What shall I put on the poster?" So up to two of the
+  eight come free. Either Cook's words or the count could change.
 
 ## Rules that must always hold
 1. A note's wording never changes.
@@ -29,7 +37,8 @@
   their own question, but is puzzled by it.
 - A lodger believes that an answer came from whoever they meant to ask.
 - A puzzled note that quotes a reply gets that reply again, on a new note, from anyone who has
-  written those words. If it quotes two, it's about the second. Anyone else begs its pardon.
+  written those words. If it quotes two, it's about the second. Anyone else begs its pardon. The new
+  note is meant for the last question that its writer answered in those words.
 - A reply conflicts with the most recently settled question that it could answer, unless the lodger
   already believes those same words. Nothing conflicts with the answer to a "What shall I...?"
 - A conflict cancels that agreement, and makes the question the lodger's latest open one. They know

@@ -46,13 +46,15 @@ These are about the state of the game. How that's put into words on the screen i
 **Lodgers**
 - A lodger fits a note to the latest open question that it could answer, whenever there is one.
 - Otherwise they put one note back in the lift. It's a reply if they were sent somebody else's
-  question, or were asked about a reply that they've written. In every other case it's puzzled.
+  question, or were asked about a reply that they've written (the second, if two are quoted). In
+  every other case it's puzzled, and if they were sent a reply, it quotes that.
 - A note that isn't fitted leaves their questions and answers as they were, unless it's a conflict.
   It's one just when they don't already believe those words, and it could answer a settled question
-  other than a "What shall I...?" The latest such question is reopened.
+  other than a "What shall I...?" Of those, the one that was settled last is reopened.
 - Each question that has been asked is either open or settled, and never both.
-- Nobody knows of a mix-up unless two different replies that could answer one of their questions
-  have been delivered to their floor. A delivery changes nothing that the other floors know.
+- A lodger knows of a mix-up just when they've met a conflict. That takes two different replies on
+  their own floor that could answer one of their questions. A delivery changes nothing that the
+  other floors know.
 - A lodger remembers receiving just the notes on their floor, and each note that they remember
   writing is one that they wrote. A floor's version is made from that lodger's mind alone.
 
@@ -78,6 +80,9 @@ The proofs take the first three of these as they find them.
 - All that's printed. Over many weeks, the tests check the floors, the lift, the notes, the
   agreements and the wagers after every move, that a version quotes just its own floor's notes and
   voices its doubts only after a conflict, and that Thursday has the endings that are due.
+- That a lodger speaks of an answer as if it came from whoever they asked, and that Thursday doesn't
+  call an answered lodger unanswered. These two tests only look for telltale words.
 
 That the rest of the lodgers' prose gives nothing away, and that Cook's terms are worded as they're
-judged, has only been read over.
+judged, has only been read over. Her fifth wager is judged more kindly than it's worded, which is an
+open question in NOTES.md.
