@@ -125,3 +125,51 @@ test "a lodger who is sent their own question doesn't answer it" {
   expect last_response(["1 1"])
     .contains(`That is just what I have been wondering myself. Back comes: "I beg your pardon?"`)
 }
+
+test "'Not while Mother is alive' answers when" {
+  expect last_response(["2 5", "6 1"]).starts_with(
+    `Floor 1. Mrs Pruett reads: "Not while Mother is alive." `
+      + `That settles "When may I expect what I am owed?" So he has expectations. I have stopped `
+      + "sending his mother my calf's-foot jelly. In the lift:"
+  )
+  expect last_response(["2 5", "6 1", "5 3", "7 2", "next", "next", "11 5", "18 2"]).starts_with(
+    `Floor 2. Major Blount reads: "Not while Mother is alive." `
+      + `That settles "When may I call upon you?" A siege, then. I have laid in biscuit, and sent `
+      + "the old lady a toboggan. In the lift:"
+  )
+}
+
+test "'As soon as it stops wobbling' and 'When the floor is dry' answer whether" {
+  expect last_response(["1 4", "6 2"]).starts_with(
+    `Floor 2. Major Blount reads: "As soon as it stops wobbling." `
+      + `That settles "May I have your hand?" Overcome, poor woman. I have sent down brandy, and `
+      + "hold myself in readiness. In the lift:"
+  )
+  expect last_response(["1 4", "6 5"]).starts_with(
+    `Floor 5. Mr Tibb reads: "As soon as it stops wobbling." `
+      + `That settles "Would you take something in kind?" She will take verse, once the metre is `
+      + "steady. I have put a book under one foot. In the lift:"
+  )
+  expect last_response(["next", "next", "11 1", "12 1", "16 4"]).starts_with(
+    `Floor 4. M. Aubin reads: "When the floor is dry." `
+      + `That settles "May I boil one of your stockings?" She will not go barefoot in the wet. I am `
+      + "fanning her landing with a tray. In the lift:"
+  )
+}
+
+test "a reply that answers both when and whether conflicts as any other does" {
+  expect last_response(["2 3", "6 2", "1 4", "7 2"]).starts_with(
+    `Floor 2. Major Blount reads: "As soon as it stops wobbling." But I have had an answer to `
+      + "'May I have your hand?' and it was 'Yes, and the sooner the better.' Our lines of "
+      + "communication have been tampered with. Stand everything down. Major Blount knows of a "
+      + "mix-up, and that question is open again. Back comes: "
+      + `"First 'Yes, and the sooner the better', and now 'As soon as it stops wobbling'?"`
+  )
+}
+
+test "a bare 'Thursday' doesn't answer whether" {
+  expect last_response(["1 5", "6 2"]).starts_with(
+    `Floor 2. Major Blount reads: "Thursday." Code, evidently. Not one of ours. `
+      + `Back comes: "What do you mean, 'Thursday'?"`
+  )
+}
