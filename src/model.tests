@@ -2,21 +2,34 @@
 import ./cast { Lodger }
 import ./house { House }
 import ./playing
-import ./wording { Question }
+import ./mind { Mind }
+import ./wording { Phrase, Question }
 
 fn is_notice(question: Str) -> Bool { question.starts_with("What") }
 
 fn is_grammatical(question: Str, note: Str) -> Bool {
   if is_notice(question) { return true }
   if note.ends_with("?") { return false }
+
+  // A clause such as "as soon as..." says when, and says whether too. A bare time only says when.
+  clauses: List<Str> = ["Not while", "When", "As soon"]
   openings: List<Str> = match question.cut(' ').0 {
-    "When" => ["When", "Eleven", "At midnight", "As soon", "Thursday"]
+    "When" => clauses + ["Eleven", "At midnight", "Thursday"]
     "Where" => ["In the", "On the", "At the", "Under", "Over"]
     "How" => ["Just the", "None", "Two", "As many", "Eleven"]
-    else => ["Yes", "Certainly", "Only if", "Not while", "Over"]
+    else => clauses + ["Yes", "Certainly", "Only if", "Over"]
   }
 
   openings.any(opening => note.starts_with(opening))
+}
+
+test "every reply settles the questions that it answers grammatically, and no others" {
+  question = each(Question.all)
+  phrase = each(Phrase.all)
+  var asker = Mind.new(question.asker)
+  asker.ask(question)
+  expect asker.receive(:reply(phrase))
+    == if is_grammatical(question.words, phrase.words) { :fitted(question) } else { :puzzled }
 }
 
 type Model {
