@@ -8,10 +8,6 @@
   the lodger thought was settled, arriving when no open question could take it.
 - **How does it end?** The spec doesn't say. There are three evenings of notes, and on Thursday
   everything that was agreed comes due.
-- **How loose is "could grammatically answer"?** A reply answers only its own form of question, apart
-  from "Eleven" and "Over my dead body". So "Not while Mother is alive" puzzles a lodger who asked
-  when, and "As soon as it stops wobbling" one who asked whether, though English allows both. A
-  looser grammar would fit more notes, bring more conflicts, and change how the wagers are won.
 - **Should a note that answers nothing count towards the fifth wager?** Cook asks for agreements "in
   which the two sides mean different questions". But a question or a puzzled note that's taken for a
   notice counts too, even Miss Finch's own "What shall I put on the poster?" So up to two of the
@@ -30,7 +26,7 @@
 
 ## Other rules
 - A lodger's reply depends only on the form of the question: whether, when, where, how many or what.
-- "Eleven" answers when and how many. "Over my dead body" answers whether and where.
+- Each question has a deed of its own for each reply that could answer it.
 - Any note at all, even a question or a puzzled note, answers an open "What shall I...?" A question
   that's used up in that way gets no reply, and stays open for its asker.
 - A note can go to its own writer's floor, and is treated like any other. A lodger doesn't reply to
@@ -48,5 +44,8 @@
 - An agreement is at cross purposes unless its note was written in answer to that very question.
 - For the wagers, "a yes of some sort" is "Yes, and the sooner the better" or "Only if it is washed".
   Two lodgers have the same time, place or number only if they were given the same words.
+- "Not while Mother is alive" names no time. It doesn't win the wedding, even if Mrs Pruett and the
+  Major were both told it. An accepted Major who is to call then doesn't knock on Thursday, and has
+  a scene of his own.
 - The Major kneels wherever he was told to, accepted or not, except "Over my dead body".
 - The game ends with `quit` or the end of its input, and exits with 0.

@@ -33,6 +33,21 @@ Type a line at a time. On Monday, try `send 5 to 1` and then `send 6 to 2`:
 
 Nothing is random, and nothing is saved.
 
+## What answers what
+| Reply | Answers |
+|-|-|
+| "Yes, and the sooner the better", "Only if it is washed", "Certainly not" | whether |
+| "Not while Mother is alive", "When the floor is dry", "As soon as it stops wobbling" | whether, when |
+| "Over my dead body" | whether, where |
+| "Thursday", "At midnight" | when |
+| "Eleven" | when, how many |
+| "In the airing cupboard", "On the roof", "At the vicarage", "Under the bed" | where |
+| "Just the one", "None whatever", "Two, so that neither is lonely", "As many as will fit in the bath" | how many |
+
+A question that begins "May I", "Would you" or "Is it" asks whether. Any note at all answers a "What
+shall I...?" No reply answers more than that, even where English might allow it. So a bare
+"Thursday" doesn't answer "May I have your hand?"
+
 ## What's proved
 These are about the state of the game. How that's put into words on the screen is only tested.
 
@@ -72,8 +87,8 @@ These are about the state of the game. How that's put into words on the screen i
 
 ## What's only tested
 The proofs take the first three of these as they find them.
-- Which words could grammatically answer which question. That's compared with a plain model over 600
-  weeks, half of them random and half played to win.
+- Which words could grammatically answer which question. That's compared with a plain model for
+  every question and reply, and over 600 weeks, half of them random and half played to win.
 - Which reply each lodger gives. It's only proved to suit the question.
 - Which command a line is taken for.
 - That the program passes each line to one game, and prints each response.

@@ -26,6 +26,8 @@ table on_reply(question: Question, phrase: Phrase) -> Text {
     "So it's the banister he's holding out for. I have sent for a man with a mallet."
   :rent_day  | :thursday  =>
     "It has been Thursday since Easter. This time I'm having my hair done for it."
+  :rent_day  | :mother    =>
+    "So he has expectations. I have stopped sending his mother my calf's-foot jelly."
 
   :hand      | :washed    =>
     "A fair condition. I have drawn carbolic from stores, and done both to be safe."
@@ -33,6 +35,10 @@ table on_reply(question: Question, phrase: Phrase) -> Text {
   :hand      | :yes       => "By Jove! I have sent my dress trousers to be let out, at the double."
   :hand      | :no        => "Repulsed with losses. I have put the ring back on the curtain."
   :hand      | :mother    => "Didn't know she had one. I have sent the old lady a bicycle."
+  :hand      | :floor_dry =>
+    "Accepted, subject to the state of the ground. I have sent down my own bath towel."
+  :hand      | :wobbling  =>
+    "Overcome, poor woman. I have sent down brandy, and hold myself in readiness."
 
   :gladstone | :dead_body =>
     "He has buried him, or he's sitting on him. I shall search wherever the Major lies down."
@@ -60,6 +66,10 @@ table on_reply(question: Question, phrase: Phrase) -> Text {
       + "coat."
   :in_kind   | :mother    =>
     "Her mother must have been wronged by a poet. I have put away my pen, out of respect."
+  :in_kind   | :floor_dry =>
+    "She will take verse, once there's somewhere dry to stack it. I am tying it in bundles."
+  :in_kind   | :wobbling  =>
+    "She will take verse, once the metre is steady. I have put a book under one foot."
 
   :shillings | :one       => "It's more than last month. I have dusted a place for it."
   :shillings | :nil       =>
@@ -89,6 +99,10 @@ table on_reply(question: Question, phrase: Phrase) -> Text {
   :stocking  | :no        => "Then the pudding must hold itself together, as I do."
   :stocking  | :mother    =>
     "It is an heirloom. I have made do with a glove, and the pudding will have fingers."
+  :stocking  | :floor_dry =>
+    "She will not go barefoot in the wet. I am fanning her landing with a tray."
+  :stocking  | :wobbling  =>
+    "Naturally, she must stand on one leg to remove it. I have sent her down a chair."
 
   :verses    | :one       => "A single perfect sheet. I have been crossing out since dinner."
   :verses    | :nil       => "She understands that the purest poem is silence. I have made a fair copy."
@@ -103,6 +117,7 @@ table on_reply(question: Question, phrase: Phrase) -> Text {
   :call      | :midnight  => "A night attack! I have muffled my boots, and the carnations."
   :call      | :wobbling  => "She has noticed the knee. I have put it in a splint."
   :call      | :thursday  => "No hour given, so I shall parade from dawn."
+  :call      | :mother    => "A siege, then. I have laid in biscuit, and sent the old lady a toboggan."
 
   :hope      | :floor_dry =>
     "Then I need never give up. I am keeping it damp with a little watering can."
@@ -111,6 +126,8 @@ table on_reply(question: Question, phrase: Phrase) -> Text {
   :hope      | :wobbling  => "It means my chin. Then it won't be for some time."
   :hope      | :thursday  =>
     "So soon! I have dyed his basket black, but only with something that washes out."
+  :hope      | :mother    =>
+    "Quite right, for I am all the mother that Gladstone has. I have started on cod liver oil."
 
   :cool      | :dead_body =>
     "She has a dead body? Ah, she means the Major. I shall stand it on him during his nap."
@@ -128,6 +145,12 @@ table on_reply(question: Question, phrase: Phrase) -> Text {
   :safe      | :no        =>
     "I thought not. I have knotted my sheets together, and I'm living on the window box."
   :safe      | :mother    => "Mother is here? I have pushed the wardrobe across the door."
+  :safe      | :floor_dry =>
+    "So he has dealt with the bailiff, and is mopping up. I shall allow an hour, and ask no "
+      + "questions."
+  :safe      | :wobbling  =>
+    "He means the staircase. I have stood my tooth glass on the top step, and am watching the "
+      + "water."
 
   _          | _          => panic("no deed has been written for this answer")
 }

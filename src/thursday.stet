@@ -3,7 +3,7 @@
 // answers, so the scenes say what a lodger doesn't know, and not what they weren't told.
 import ./house { House }
 import ./page { Page }
-import ./wagers { Wager, is_encouraged, major_kneels_at, reply_to, shared_reply }
+import ./wagers { Wager, is_encouraged, major_kneels_at, names_a_time, reply_to, shared_reply }
 import ./wording { Phrase }
 
 pub fn show_thursday(edit page: Page, house: House) {
@@ -87,6 +87,11 @@ fn wedding(house: House) -> Text {
   time = reply_to(house, :call)
     else return "The Major has been accepted, but doesn't know when to call. He stands to "
       + "attention in his room until the carnations drop."
+
+  if not names_a_time(time) {
+    return "The Major has been accepted, but mayn't call while Mother is alive. He keeps to his "
+      + "room with the biscuit, reads the obituaries twice, and prays for snow."
+  }
 
   if not Wager.wedding.is_won(house) {
     return "{hour(time)}, the Major knocks at Mrs Pruett's door. She isn't expecting anybody, and "

@@ -28,6 +28,17 @@ test "two lodgers who are sent to one place meet there" {
   expect story(house_after("next, 7 5, 11 2, next, 15 5, 17 4")).contains("medal to trousers")
 }
 
+test "an accepted Major doesn't knock while Mother is alive, whenever the rent is expected" {
+  moves = each(
+    "2 5, 6 1, 5 3, 7 2, next, next, 11 5, 18 2",  // Mrs Pruett was told the same.
+    "2 5, 1 5, 7 1, 5 3, 8 2, next, next, 6 2",    // She was told Thursday.
+    "2 5, 5 3, 7 2, next, next, 6 2",              // She doesn't know.
+  )
+  expect wedding(house_after(moves))
+    == "The Major has been accepted, but mayn't call while Mother is alive. He keeps to his room "
+      + "with the biscuit, reads the obituaries twice, and prays for snow."
+}
+
 // The words of the answer that stands, or "" if there's none. This reads the agreements, so that it
 // shares nothing with the scenes or the wagers.
 fn told(house: House, question: Question) -> Text {
@@ -62,6 +73,7 @@ table Ending    | words: Str {
   wrong_sum     | "add it up again"
   rain          | "looks like rain"
   left_waiting  | "carnations drop"
+  besieging     | "prays for snow"
   turned_away   | "doesn't want any"
   married       | "banns"
   poster        | "borough council"
@@ -94,6 +106,7 @@ fn rent_ending(house: House) -> Ending {
 fn wedding_ending(house: House) -> Ending {
   if not is_yes(told(house, :hand)) { return :rain }
   if told(house, :call) == "" { return :left_waiting }
+  if told(house, :call).contains("Mother") { return :besieging }
   if is_same(house, :call, :rent_day) { :married } else { :turned_away }
 }
 
@@ -175,14 +188,14 @@ test "the hatch gets a hard look only from those who found out" {
 test "every place and every time can be put in a sentence" {
   phrase = each(Phrase.all)
   if wording.suits(phrase, :what_place) { expect not spot(phrase).is_empty() }
-  if wording.suits(phrase, :when) { expect not hour(phrase).is_empty() }
+  if names_a_time(phrase) { expect not hour(phrase).is_empty() }
 }
 
 test "a place or a time in a sentence is the one in the reply" {
   phrase = each(Phrase.all.filter(phrase => phrase != :dead_body))
   last_word = phrase.words.trim_suffix(".").words().last() else panic("a reply has words")
   if wording.suits(phrase, :what_place) { expect spot(phrase).ends_with(last_word) }
-  if wording.suits(phrase, :when) {
+  if names_a_time(phrase) {
     expect hour(phrase).lower_ascii().ends_with(last_word.lower_ascii())
   }
 }

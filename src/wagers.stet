@@ -30,7 +30,9 @@ pub fn Wager.terms(self) -> Text {
 pub fn Wager.is_won(self, house: House) -> Bool {
   // Cook judges by her own terms, and by the same agreements that the player is shown.
   claim result == match self {
-    :wedding => has_some_yes(house, :hand) and have_same_reply(house, :call, :rent_day)
+    :wedding => has_some_yes(house, :hand)
+      and have_same_reply(house, :call, :rent_day)
+      and not is_agreed(house, :call, :mother)
     :cat => have_same_reply(house, :gladstone, :cool)
     :rent => has_some_yes(house, :in_kind) and have_same_reply(house, :verses, :shillings)
     :pudding => is_agreed(house, :eggs, :eleven)
@@ -41,7 +43,9 @@ pub fn Wager.is_won(self, house: House) -> Bool {
   }
 
   match self {
-    :wedding => is_encouraged(house, :hand) and shared_reply(house, :call, :rent_day) is not none
+    :wedding => is_encouraged(house, :hand)
+      and shared_reply(house, :call, :rent_day) is some(reply)
+      and names_a_time(reply)
     :cat => shared_reply(house, :gladstone, :cool) is not none
     :rent => is_encouraged(house, :in_kind) and shared_reply(house, :verses, :shillings) is not none
     :pudding => reply_to(house, :eggs) == :eleven
@@ -86,6 +90,9 @@ pub fn shared_reply(house: House, first: Question, second: Question) -> Phrase? 
 pub fn is_encouraged(house: House, question: Question) -> Bool {
   reply_to(house, question) is some(:yes | :washed)
 }
+
+// "Not while Mother is alive" answers when, but nobody could keep it as an appointment.
+pub fn names_a_time(reply: Phrase) -> Bool { wording.suits(reply, :when) and reply != :mother }
 
 // Whether the Major practises kneeling in the place that another lodger was given. The others take
 // "Over my dead body" to mean the Major's own, which he can't kneel on.

@@ -65,6 +65,14 @@ test "the Major can't kneel over his own dead body, so a pudding there is safe" 
   expect not major_kneels_at(house, :cool) and Wager.pudding.is_won(house)
 }
 
+test "'Not while Mother is alive' names no time, even if both were told it" {
+  house = house_after("2 5, 6 1, 5 3, 7 2, next, next, 11 5, 18 2")
+  expect reply_to(house, :hand) == :yes and shared_reply(house, :call, :rent_day) == :mother
+  expect won(house).is_empty() and cross_purposes(house) == 3
+}
+
+expect Phrase.all.filter(names_a_time) == [:floor_dry, :eleven, :midnight, :wobbling, :thursday]
+
 test "scheming wins each wager often, and loses it often" {
   weeks = List.filled_by(200, at => won(house_after_week(2 * at + 1)))
   for wager in Wager.all { expect 40 <= weeks.count(wagers => wagers.has(wager)) <= 160 }

@@ -45,13 +45,15 @@ pub table Phrase | words: Str {
 }
 
 // "Eleven" is an hour as well as a number, and "Over my dead body" a place as well as a refusal.
+// A clause such as "When the floor is dry" says whether as well as when, but a bare time doesn't.
 pub table suits(phrase: Phrase, form: Form) -> Bool {
-  _                                        | :what_words               => true
-  :washed or :dead_body or :yes or :no or :mother | :whether           => true
-  :floor_dry or :eleven or :midnight or :wobbling or :thursday | :when => true
-  :cupboard or :roof or :vicarage or :bed or :dead_body | :what_place  => true
-  :one or :nil or :two or :bath or :eleven | :how_many                 => true
-  _                                        | _                         => false
+  _                                        | :what_words              => true
+  :mother or :floor_dry or :wobbling       | :whether or :when        => true
+  :washed or :dead_body or :yes or :no     | :whether                 => true
+  :eleven or :midnight or :thursday        | :when                    => true
+  :cupboard or :roof or :vicarage or :bed or :dead_body | :what_place => true
+  :one or :nil or :two or :bath or :eleven | :how_many                => true
+  _                                        | _                        => false
 }
 
 pub type Puzzle = pardon | meaning(Phrase) | which(Phrase, Phrase)
