@@ -42,8 +42,9 @@
 - Notes stay in the lift, and questions stay open, from one evening to the next. On Thursday nothing
   can be delivered, but everything can still be read.
 - An agreement is at cross purposes unless its note was written in answer to that very question.
-- For the wagers, "a yes of some sort" is "Yes, and the sooner the better" or "Only if it is washed".
-  Two lodgers have the same time, place or number only if they were given the same words.
+- For the wagers and on Thursday, "a yes of some sort" is "Yes, and the sooner the better", "Only if
+  it is washed", "When the floor is dry" or "As soon as it stops wobbling".
+- Two lodgers have the same time, place or number only if they were given the same words.
 - "Not while Mother is alive" names no time. It doesn't win the wedding, even if Mrs Pruett and the
   Major were both told it. An accepted Major who is to call then doesn't knock on Thursday, and has
   a scene of his own.

@@ -25,9 +25,10 @@ pub fn Schemer.new(seed: Int) -> Schemer {
   }
 
   // Each thing that a wager asks for is aimed at in most weeks.
+  yeses = [Phrase.yes, :washed, :floor_dry, :wobbling]
   aims: List<(Question, Phrase)> = [
-    (:hand, [Phrase.yes, :washed][rng.below(2)]),
-    (:in_kind, [Phrase.yes, :washed][rng.below(2)]),
+    (:hand, yeses[rng.below(yeses.size)]),
+    (:in_kind, yeses[rng.below(yeses.size)]),
     (:eggs, :eleven),
     (:stocking, :washed),
     (:call, wanted[Int(Question.rent_day)]),

@@ -49,7 +49,9 @@ fn is_same(house: House, first: Question, second: Question) -> Bool {
   told(house, first) != "" and told(house, first) == told(house, second)
 }
 
-fn is_yes(words: Str) -> Bool { words.starts_with("Yes") or words.starts_with("Only if") }
+fn is_yes(words: Str) -> Bool {
+  ["Yes", "Only if", "When the", "As soon"].any(opening => words.starts_with(opening))
+}
 
 fn is_knelt_in(house: House, question: Question) -> Bool {
   is_same(house, :kneel, question) and told(house, :kneel) != "Over my dead body."

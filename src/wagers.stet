@@ -62,7 +62,10 @@ spec fn is_agreed(house: House, question: Question, phrase: Phrase) -> Bool {
 }
 
 spec fn has_some_yes(house: House, question: Question) -> Bool {
-  is_agreed(house, question, :yes) or is_agreed(house, question, :washed)
+  is_agreed(house, question, :yes)
+    or is_agreed(house, question, :washed)
+    or is_agreed(house, question, :floor_dry)
+    or is_agreed(house, question, :wobbling)
 }
 
 spec fn have_same_reply(house: House, first: Question, second: Question) -> Bool {
@@ -88,7 +91,7 @@ pub fn shared_reply(house: House, first: Question, second: Question) -> Phrase? 
 }
 
 pub fn is_encouraged(house: House, question: Question) -> Bool {
-  reply_to(house, question) is some(:yes | :washed)
+  reply_to(house, question) is some(:yes | :washed | :floor_dry | :wobbling)
 }
 
 // "Not while Mother is alive" answers when, but nobody could keep it as an appointment.

@@ -65,6 +65,15 @@ test "the Major can't kneel over his own dead body, so a pudding there is safe" 
   expect not major_kneels_at(house, :cool) and Wager.pudding.is_won(house)
 }
 
+test "'As soon as it stops wobbling' and 'When the floor is dry' are each a yes of some sort" {
+  rent = house_after("1 4, 6 5, 4 2, next, 7 1, 8 2, 13 5")
+  expect reply_to(rent, :in_kind) == :wobbling
+  expect won(rent) == [:rent] and cross_purposes(rent) == 3
+
+  wedding = house_after("1 2, 6 1, next, next, 12 1, 13 1, 14 2, 18 2, 17 2")
+  expect reply_to(wedding, :hand) == :floor_dry and won(wedding) == [:wedding]
+}
+
 test "'Not while Mother is alive' names no time, even if both were told it" {
   house = house_after("2 5, 6 1, 5 3, 7 2, next, next, 11 5, 18 2")
   expect reply_to(house, :hand) == :yes and shared_reply(house, :call, :rent_day) == :mother
