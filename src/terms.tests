@@ -1,0 +1,101 @@
+// Cook judges by the terms that she prints. These tests read her terms off the screen as a player
+// would, judge the week by those words alone, and compare that with her ticks.
+import ./cast { Lodger }
+import ./house { House }
+import ./kitchen
+import ./page { Page }
+import ./playing { unwrapped }
+import ./wording { Question }
+
+// The words of the answer that stands, in lower case, or "" if there's none.
+fn told(house: House, question: Question) -> Text {
+  agreement = house.agreements.first_where(each => each.question == question) else return ""
+  agreement.note.wording.words().lower_ascii()
+}
+
+fn is_same(house: House, first: Question, second: Question) -> Bool {
+  told(house, first) != "" and told(house, first) == told(house, second)
+}
+
+fn has_word(house: House, question: Question, word: Str) -> Bool {
+  told(house, question).split_in(ascii_set(" ,.")).has(word)
+}
+
+fn has_yes(house: House, question: Question) -> Bool {
+  ["yes", "only if", "when the", "as soon"].any(start => told(house, question).starts_with(start))
+}
+
+// Whether a demand is met, going by what its words say. If Cook's words change, say here what the
+// new ones mean, without looking at how she judges.
+fn is_met(demand: Str, house: House) -> Bool {
+  match demand {
+    "He needs a yes of some sort" => has_yes(house, :hand)
+    "must call at the very time when Mrs Pruett expects her rent" =>
+      is_same(house, :call, :rent_day) and not told(house, :call).starts_with("not while")
+    "Miss Finch must look wherever M. Aubin leaves his kipper pudding" =>
+      is_same(house, :gladstone, :cool)
+    "Mr Tibb needs a yes of some sort to paying in kind" => has_yes(house, :in_kind)
+    "must write as many sheets as Mrs Pruett expects shillings" =>
+      is_same(house, :verses, :shillings)
+    "the Major mustn't kneel in it" =>
+      not is_same(house, :kneel, :cool) or told(house, :kneel).contains("my dead body")
+    "let nobody find out" => not Lodger.all.any(lodger => house.mind(lodger).knows_of_mix_up())
+    else => match demand.words().list() {
+      ["It", "needs", number, "eggs", "and", "a", state, "stocking"] =>
+        has_word(house, :eggs, number) and has_word(house, :stocking, state)
+      ["Have", digits, "agreements", ..] if digits.to_int() is some(needed) =>
+        count_agreements(demand.trim_prefix("Have {digits} agreements "), house) >= needed
+      else => panic("this test doesn't know what Cook means by \"{demand}\"")
+    }
+  }
+}
+
+fn count_agreements(kind: Str, house: House) -> Int {
+  house.agreements.count(agreement => match kind {
+    "in which the two sides mean different questions" =>
+      agreement.note.written_for is some(meant) and meant != agreement.question
+    "at cross purposes, each on a note that wasn't written in answer to that question" =>
+      agreement.note.written_for != agreement.question
+    else => panic("this test doesn't know what Cook means by \"{kind}\"")
+  })
+}
+
+// The headings say who "he" and "it" are, and demand nothing. The fifth wager has none.
+const headings: List<Text> = [
+  "Marry off the Major. ",
+  "Find the cat. ",
+  "Settle the rent. ",
+  "Perfect the pudding. ",
+  "",
+]
+
+data PrintedWager { is_ticked: Bool, demands: List<Text> }
+
+fn printed_wagers(house: House) -> List<PrintedWager> {
+  var page = Page.new()
+  kitchen.show_wagers(edit page, house)
+  listing = unwrapped(page.text().cut_text("Agreements at cross purposes:").0)
+  items = listing.split('[').list()[1..].map(item => "{item.trim_end()}")
+  expect items.size == headings.size
+
+  List.filled_by(items.size, at => {
+    terms = items[at][3..].strip_prefix(headings[at]) else panic("a heading has changed")
+    demands = terms.trim_suffix(".").split_text(", and ").map(demand => "{demand}")
+    PrintedWager { is_ticked: items[at].starts_with("x]"), demands }
+  })
+}
+
+test "Cook ticks a wager just when all that its printed terms demand is met" {
+  var deciding = Set<Text>()
+  for seed in 0..400 {
+    house = playing.house_after_week(seed)
+    for wager in printed_wagers(house) {
+      unmet = wager.demands.filter(demand => not is_met(demand, house))
+      if wager.is_ticked { expect unmet == [] } else { expect unmet != [] }
+      if unmet is [demand] { deciding.add(demand) }
+    }
+  }
+
+  // Each demand has to be all that loses its wager in some week, or Cook might be ignoring it.
+  expect printed_wagers(House.new()).all(wager => wager.demands.all(demand => deciding.has(demand)))
+}
