@@ -8,10 +8,6 @@
   the lodger thought was settled, arriving when no open question could take it.
 - **How does it end?** The spec doesn't say. There are three evenings of notes, and on Thursday
   everything that was agreed comes due.
-- **Should a note that answers nothing count towards the fifth wager?** Cook asks for agreements "in
-  which the two sides mean different questions". But a question or a puzzled note that's taken for a
-  notice counts too, even Miss Finch's own "What shall I put on the poster?" So up to two of the
-  eight come free. Either Cook's words or the count could change.
 
 ## Rules that must always hold
 1. A note's wording never changes.
@@ -23,6 +19,7 @@
 6. A floor's version of the correspondence tells only what that floor sent and received.
 7. The agreements are just the answers that the lodgers believe.
 8. Only `send`, `next` and `again` can move a note or change a mind.
+9. Cook judges by the terms that she prints.
 
 ## Other rules
 - A lodger's reply depends only on the form of the question: whether, when, where, how many or what.
@@ -41,7 +38,8 @@
   of a mix-up for the rest of the week, but tell nobody.
 - Notes stay in the lift, and questions stay open, from one evening to the next. On Thursday nothing
   can be delivered, but everything can still be read.
-- An agreement is at cross purposes unless its note was written in answer to that very question.
+- An agreement is at cross purposes unless its note was written in answer to that very question. So
+  a question or a puzzled note that's taken for a notice counts towards the fifth wager.
 - For the wagers and on Thursday, "a yes of some sort" is "Yes, and the sooner the better", "Only if
   it is washed", "When the floor is dry" or "As soon as it stops wobbling".
 - Two lodgers have the same time, place or number only if they were given the same words.

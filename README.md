@@ -76,8 +76,8 @@ These are about the state of the game. How that's put into words on the screen i
 **Agreements and wagers**
 - The agreements are just the answers that the lodgers believe, and each rests on a note that lies
   on its asker's floor.
-- A wager is won just when the agreements that stand meet its terms, and for the fifth, when nobody
-  knows of a mix-up either.
+- A wager is won just when the agreements that stand meet its conditions, and for the fifth, when
+  nobody knows of a mix-up either. That Cook's printed terms give those conditions is only tested.
 
 **Commands**
 - Only `send`, `next` and `again` can move a note or change a mind. A line that isn't understood
@@ -97,7 +97,7 @@ The proofs take the first three of these as they find them.
   voices its doubts only after a conflict, and that Thursday has the endings that are due.
 - That a lodger speaks of an answer as if it came from whoever they asked, and that Thursday doesn't
   call an answered lodger unanswered. These two tests only look for telltale words.
+- That Cook judges by the terms that she prints. A test reads all five off the screen, judges 400
+  weeks by their words, and compares that with her ticks. It fails on words that it can't read.
 
-That the rest of the lodgers' prose gives nothing away, and that Cook's terms are worded as they're
-judged, has only been read over. Her fifth wager is judged more kindly than it's worded, which is an
-open question in NOTES.md.
+That the rest of the lodgers' prose gives nothing away has only been read over.

@@ -40,24 +40,23 @@ fn is_met(demand: Str, house: House) -> Bool {
     "the Major mustn't kneel in it" =>
       not is_same(house, :kneel, :cool) or told(house, :kneel).contains("my dead body")
     "let nobody find out" => not Lodger.all.any(lodger => house.mind(lodger).knows_of_mix_up())
-    else => match demand.words().list() {
-      ["It", "needs", number, "eggs", "and", "a", state, "stocking"] =>
-        has_word(house, :eggs, number) and has_word(house, :stocking, state)
-      ["Have", digits, "agreements", ..] if digits.to_int() is some(needed) =>
-        count_agreements(demand.trim_prefix("Have {digits} agreements "), house) >= needed
-      else => panic("this test doesn't know what Cook means by \"{demand}\"")
-    }
+    else => is_counted_demand_met(demand, house)
   }
 }
 
-fn count_agreements(kind: Str, house: House) -> Int {
-  house.agreements.count(agreement => match kind {
-    "in which the two sides mean different questions" =>
-      agreement.note.written_for is some(meant) and meant != agreement.question
-    "at cross purposes, each on a note that wasn't written in answer to that question" =>
-      agreement.note.written_for != agreement.question
-    else => panic("this test doesn't know what Cook means by \"{kind}\"")
-  })
+const crossed =
+  "agreements at cross purposes, each on a note that wasn't written in answer to that question"
+
+// These demands have a number in them, which is read from the terms.
+fn is_counted_demand_met(demand: Str, house: House) -> Bool {
+  match demand.words().list() {
+    ["It", "needs", number, "eggs", "and", "a", state, "stocking"] =>
+      has_word(house, :eggs, number) and has_word(house, :stocking, state)
+    ["Have", digits, ..]
+      if digits.to_int() is some(needed) and demand == "Have {digits} {crossed}" =>
+        house.agreements.count(each => each.note.written_for != each.question) >= needed
+    else => panic("this test doesn't know what Cook means by \"{demand}\"")
+  }
 }
 
 // The headings say who "he" and "it" are, and demand nothing. The fifth wager has none.
@@ -86,9 +85,12 @@ fn printed_wagers(house: House) -> List<PrintedWager> {
 }
 
 test "Cook ticks a wager just when all that its printed terms demand is met" {
+  // None of the 400 weeks has both Mrs Pruett and an accepted Major waiting on Mother.
+  var houses = List.filled_by(400, seed => playing.house_after_week(seed))
+  houses.push(playing.house_after("2 5, 6 1, 5 3, 7 2, next, next, 11 5, 18 2"))
+
   var deciding = Set<Text>()
-  for seed in 0..400 {
-    house = playing.house_after_week(seed)
+  for house in houses {
     for wager in printed_wagers(house) {
       unmet = wager.demands.filter(demand => not is_met(demand, house))
       if wager.is_ticked { expect unmet == [] } else { expect unmet != [] }

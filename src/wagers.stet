@@ -8,6 +8,7 @@ const cross_purposes_needed = 8
 
 pub type Wager = wedding | cat | rent | pudding | farce
 
+// terms.tests checks that these words say what `is_won` does.
 pub fn Wager.terms(self) -> Text {
   match self {
     :wedding =>
@@ -21,8 +22,8 @@ pub fn Wager.terms(self) -> Text {
       "Perfect the pudding. It needs eleven eggs and a washed stocking, and the Major mustn't "
         + "kneel in it."
     :farce =>
-      "Have {cross_purposes_needed} agreements in which the two sides mean different questions, "
-        + "and let nobody find out."
+      "Have {cross_purposes_needed} agreements at cross purposes, each on a note that wasn't "
+        + "written in answer to that question, and let nobody find out."
   }
 }
 
