@@ -20,6 +20,7 @@
 7. The agreements are just the answers that the lodgers believe.
 8. Only `send`, `next` and `again` can move a note or change a mind.
 9. Cook judges by the terms that she prints.
+10. All five wagers can be won in one week, and an honest lift wins none.
 
 ## Other rules
 - A lodger's reply depends only on the form of the question: whether, when, where, how many or what.

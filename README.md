@@ -99,5 +99,7 @@ The proofs take the first three of these as they find them.
   call an answered lodger unanswered. These two tests only look for telltale words.
 - That Cook judges by the terms that she prints. A test reads all five off the screen, judges 400
   weeks by their words, and compares that with her ticks. It fails on words that it can't read.
+- That all five wagers can be won in one week, and that an honest lift wins none. That's tried with
+  the notes delivered promptly, and in 300 random orders.
 
 That the rest of the lodgers' prose gives nothing away has only been read over.

@@ -1,3 +1,4 @@
+import random
 import ./playing { house_after, house_after_week, perfect_week }
 
 fn won(house: House) -> List<Wager> { Wager.all.filter(wager => wager.is_won(house)) }
@@ -27,6 +28,30 @@ test "an honest lift settles every question, and wins nothing" {
 
   expect house.agreements.size == 15 and cross_purposes(house) == 0
   expect won(house).is_empty()
+}
+
+// A late reply can meet another question, so even an honest lift has its cross purposes.
+test "an honest lift wins nothing, in whatever order it delivers" {
+  var crossed_weeks = 0
+  for seed in 0..300 {
+    var rng = random.new(seed), house = House.new(), owed_to = Map<Int, Lodger>()
+    while not house.is_over() {
+      :deliver(id, _) = playing.random_move(house, edit rng) else {
+        house.next_day()
+        continue
+      }
+
+      // A question goes to whoever it's for, and a note that's written back to whoever prompted it.
+      note = copy house.notes[id]
+      reader = if note.wording is :question(asked) { asked.meant_for } else { owed_to[id] }
+      if house.deliver(id, reader) is not :fitted(_) { owed_to[house.notes.size - 1] = note.writer }
+      expect won(house).is_empty()
+    }
+
+    if cross_purposes(house) > 0 { crossed_weeks += 1 }
+  }
+
+  expect crossed_weeks > 0
 }
 
 test "all five can be won in one week" { expect lost_after(perfect_week).is_empty() }
