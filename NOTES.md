@@ -1,13 +1,7 @@
 # Notes
 
 ## Open questions about the spec
-- **Where do replies come from?** The spec has a lodger fit a note or write back puzzled, but
-  somebody has to write "Thursday". So a note that fits no open question, and is itself a question
-  that the reader can answer, gets a reply. Every other note that doesn't fit gets a puzzled one.
-- **What is conflicting information?** It's taken to be a second, different reply to a question that
-  the lodger thought was settled, arriving when no open question could take it.
-- **How does it end?** The spec doesn't say. There are three evenings of notes, and on Thursday
-  everything that was agreed comes due.
+None.
 
 ## Rules that must always hold
 1. A note's wording never changes.
@@ -23,6 +17,13 @@
 10. All five wagers can be won in one week, and an honest lift wins none.
 
 ## Other rules
+- A note that fits no open question, and is itself a question that the reader can answer, gets a
+  reply. Every other note that doesn't fit gets a puzzled one, unless it asks about the reader's own
+  reply, as below.
+- Conflicting information is a second, different reply to a question that the lodger thought was
+  settled, arriving when no open question could take it.
+- There are three evenings of notes, and the week ends on Thursday, when everything that was agreed
+  comes due.
 - A lodger's reply depends only on the form of the question: whether, when, where, how many or what.
 - Each question has a deed of its own for each reply that could answer it.
 - Any note at all, even a question or a puzzled note, answers an open "What shall I...?" A question
