@@ -45,8 +45,8 @@ Nothing is random, and nothing is saved.
 | "Just the one", "None whatever", "Two, so that neither is lonely", "As many as will fit in the bath" | how many |
 
 A question that begins "May I", "Would you" or "Is it" asks whether. Any note at all answers a "What
-shall I...?" No reply answers more than that, even where English might allow it. So a bare
-"Thursday" doesn't answer "May I have your hand?"
+shall I...?" Otherwise a reply answers only what the table gives it, even where English might allow
+more. So a bare "Thursday" doesn't answer "May I have your hand?"
 
 ## What's proved
 These are about the state of the game. How that's put into words on the screen is only tested.
