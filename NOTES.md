@@ -15,6 +15,8 @@ None.
 8. Only `send`, `next` and `again` can move a note or change a mind.
 9. Cook judges by the terms that she prints.
 10. All five wagers can be won in one week, and an honest lift wins none.
+11. A lodger sends a postscript just when their own belief calls for it as Tuesday or Wednesday
+    begins, and never the same one twice in a week. What other floors know makes no difference.
 
 ## Other rules
 - A note that fits no open question, and is itself a question that the reader can answer, gets a
@@ -26,6 +28,14 @@ None.
   comes due.
 - A lodger's reply depends only on the form of the question: whether, when, where, how many or what.
 - Each question has a deed of its own for each reply that could answer it.
+- A postscript is a question like any other. Postscripts are numbered after the evening's five usual
+  notes, from floor 1 up, and a floor's version dates each by the evening when it was sent.
+- If a conflict cancels Monday's answer, a postscript already sent stays, and so does its answer.
+- While the Major believes a yes of some sort to "Would you reconsider my suit?", he counts as
+  accepted, and it's that yes that he sleeps on. His Monday agreement stays as it was.
+- On Thursday each postscript whose answer stands has a short paragraph, from floor 1 up, just
+  before dinner. Its writer acts on that answer, even if they've since changed their mind about
+  Monday's, and it mustn't contradict the other scenes.
 - Any note at all, even a question or a puzzled note, answers an open "What shall I...?" A question
   that's used up in that way gets no reply, and stays open for its asker.
 - A note can go to its own writer's floor, and is treated like any other. A lodger doesn't reply to
@@ -41,9 +51,10 @@ None.
 - Notes stay in the lift, and questions stay open, from one evening to the next. On Thursday nothing
   can be delivered, but everything can still be read.
 - An agreement is at cross purposes unless its note was written in answer to that very question. So
-  a question or a puzzled note that's taken for a notice counts towards the fifth wager.
-- For the wagers and on Thursday, "a yes of some sort" is "Yes, and the sooner the better", "Only if
-  it is washed", "When the floor is dry" or "As soon as it stops wobbling".
+  a question or a puzzled note that's taken for a notice counts towards the fifth wager, which
+  needs 12.
+- For postscripts, for the wagers and on Thursday, "a yes of some sort" is "Yes, and the sooner the
+  better", "Only if it is washed", "When the floor is dry" or "As soon as it stops wobbling".
 - Two lodgers have the same time, place or number only if they were given the same words.
 - "Not while Mother is alive" names no time. It doesn't win the wedding, even if Mrs Pruett and the
   Major were both told it. An accepted Major who is to call then doesn't knock on Thursday, and has
