@@ -1,6 +1,6 @@
 // The house: where every note is, and what each lodger has made of them.
 import ./cast { Day, Lodger }
-import ./mind { Answer, Entry, Mind, Reaction }
+import ./mind { Answer, Entry, Mind, Reaction, records_asking }
 import ./wording { Question, Wording }
 
 pub type Place = lift | floor(Lodger)
@@ -74,7 +74,7 @@ pub type House {
   }
 
 spec fn is_asked(minds: [Mind; 5], question: Question) -> Bool {
-  minds[Int(question.asker)].diary.has(:asked(question))
+  records_asking(minds[Int(question.asker)].diary, question)
 }
 
 spec fn copies_held(notes: [Note], lodger: Lodger, wording: Wording) -> Int {
@@ -266,7 +266,7 @@ fn serve_dessert(day: Day, edit minds: [Mind; 5], edit notes: List<Note>) {
     invariant have_only_asked(old minds, minds, Question.all[..at], day)
 
     if question.day != day { continue }
-    minds[Int(question.asker)].ask(question)
+    minds[Int(question.asker)].ask(question, day)
     notes.push(Note { wording: :question(question), writer: question.asker })
   }
 }
@@ -292,7 +292,7 @@ spec fn have_only_asked(
     now.lodger == was.lodger
       and now.open == was.open + asked
       and now.settled == was.settled
-      and now.diary == was.diary + asked.map(question => Entry.asked(question))
+      and now.diary == was.diary + asked.map(question => Entry.asked(question, day))
   }
 }
 

@@ -1,6 +1,6 @@
 // What one lodger knows, and what they make of a note. A mind is only ever shown a note's wording,
 // so it can't tell who wrote it, or in answer to what.
-import ./cast { Lodger }
+import ./cast { Day, Lodger }
 import ./wording { Form, Phrase, Question, Wording }
 
 // What a lodger made of a note.
@@ -16,7 +16,7 @@ pub data Conflict { question: Question, first: Phrase, second: Phrase }
 
 pub data Answer { question: Question, note: Wording }
 
-pub type Entry = asked(Question) | received(Wording, Reaction)
+pub type Entry = asked(Question, Day) | received(Wording, Reaction)
 
 pub type Mind {
   pub readonly lodger: Lodger,
@@ -27,11 +27,11 @@ pub type Mind {
   // Each question that they've asked is either open or settled, just once, and no other is.
   claim every question: Question {
     @open.count_of(question) + @settled.count(answer => answer.question == question)
-      == if @diary.has(:asked(question)) { 1 } else { 0 }
+      == if records_asking(@diary, question) { 1 } else { 0 }
   }
 
   claim every question: Question {
-    if @diary.has(:asked(question)) { question.asker == @lodger }
+    if records_asking(@diary, question) { question.asker == @lodger }
   }
 
   // A lodger only believes what they've been sent.
@@ -55,6 +55,10 @@ pub type Mind {
         and was_told(@diary, conflict.question, :reply(conflict.first))
     }
   }
+
+pub spec fn records_asking(diary: [Entry], question: Question) -> Bool {
+  any entry in diary { entry is :asked(asked, _) and asked == question }
+}
 
 spec fn was_told(diary: [Entry], question: Question, note: Wording) -> Bool {
   diary.has(:received(note, :fitted(question))) and note.could_answer(question)
@@ -94,14 +98,14 @@ claim every lodger: Lodger, form: Form { wording.suits(usual_reply(lodger, form)
 
 pub fn Mind.new(lodger: Lodger) -> Mind { Mind { lodger } }
 
-pub fn Mind.ask(edit self, question: Question) {
-  proved require question.asker == @lodger and not @diary.has(:asked(question))
+pub fn Mind.ask(edit self, question: Question, day: Day) {
+  proved require question.asker == @lodger and not records_asking(@diary, question)
 
   claim @open == old @open + [question]
-  claim @diary == old @diary + [:asked(question)]
+  claim @diary == old @diary + [:asked(question, day)]
 
   @open.push(question)
-  @diary.push(:asked(question))
+  @diary.push(:asked(question, day))
 }
 
 // Whether the question at this position is the latest that the note could answer.

@@ -3,7 +3,7 @@ fn wondering(lodger: Lodger, questions: [Question]) -> Mind {
   require questions.all(question => questions.count(each => each == question) == 1)
 
   var mind = Mind.new(lodger)
-  for question in questions { mind.ask(question) }
+  for question in questions { mind.ask(question, :monday) }
   mind
 }
 

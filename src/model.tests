@@ -27,7 +27,7 @@ test "every reply settles the questions that it answers grammatically, and no ot
   question = each(Question.all)
   phrase = each(Phrase.all)
   var asker = Mind.new(question.asker)
-  asker.ask(question)
+  asker.ask(question, :monday)
   expect asker.receive(:reply(phrase))
     == if is_grammatical(question.words, phrase.words) { :fitted(question) } else { :puzzled }
 }

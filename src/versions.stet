@@ -10,8 +10,8 @@ pub fn show_version(edit page: Page, mind: Mind) {
   page.say("FLOOR {mind.lodger.floor()}, ACCORDING TO {mind.lodger.title.upper_ascii()}")
   for entry in mind.diary {
     page.say(match entry {
-      :asked(question) =>
-        "{question.day.title}. I wrote to {question.meant_for.title}: \"{question.words}\""
+      :asked(question, day) =>
+        "{day.title}. I wrote to {question.meant_for.title}: \"{question.words}\""
       :received(note, reaction) => recollection(mind.lodger, note, reaction)
     })
   }

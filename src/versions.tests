@@ -108,3 +108,11 @@ test "M. Aubin takes the Major's dead body for a reply from Mrs Pruett, whom he 
   expect unwrapped(version(house_after("5 2, next, next, 6 4"), :aubin))
     .contains(`Mrs Pruett replied: "Over my dead body." She `)
 }
+
+test "a version dates each question by the evening when it was sent" {
+  expect unwrapped(version(house_after("next, next"), :blount)).contains(
+    `Monday. I wrote to Mrs Pruett: "May I have your hand?" `
+      + `Tuesday. I wrote to Miss Finch: "Where is the best place to kneel?" `
+      + `Wednesday. I wrote to Mrs Pruett: "When may I call upon you?"`
+  )
+}
