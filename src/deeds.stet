@@ -152,6 +152,104 @@ table on_reply(question: Question, phrase: Phrase) -> Text {
     "He means the staircase. I have stood my tooth glass on the top step, and am watching the "
       + "water."
 
+  :doctors   | :one       => "Only one? That could take years. I have sent round the names of two more."
+  :doctors   | :nil       =>
+    "Then the woman will live for ever. I have sent round a doctor at my own expense."
+  :doctors   | :two       =>
+    "Two will disagree, and that's always hopeful. I have put my black gloves out to air."
+  :doctors   | :bath      => "Nobody survives that many. I have ordered the ham."
+  :doctors   | :eleven    =>
+    "Eleven, at a guinea a time! There'll be nothing left. I have hidden their hats."
+
+  :money     | :dead_body => "So it's to be in his will. I have taken away his second blanket."
+  :money     | :cupboard  => "At least it won't be damp. I have cleared a shelf, and counted the towels."
+  :money     | :roof      => "That's his idea of putting the rent up. I have had the gutters cleared."
+  :money     | :vicarage  => "He wants a witness. I have warned the vicar that it isn't for the organ."
+  :money     | :bed       =>
+    "He knows that I look there every night. I have put a dab of treacle on the broom."
+
+  :children  | :one       => "A small, picked force. I have put the child down for Sandhurst."
+  :children  | :nil       =>
+    "No reinforcements. We shall hold out alone, and I have countermanded the rocking horse."
+  :children  | :two       =>
+    "Sound. Never post a sentry singly. I have indented for two cots and a password."
+  :children  | :bath      => "A regiment! I have measured the bath, and shall drill them in it by fours."
+  :children  | :eleven    => "She wants a cricket side! I have drawn up the batting order."
+
+  :appeal    | :washed    => "So it was only the suit! I have had it boiled, with the medals on."
+  :appeal    | :dead_body =>
+    "She means to hold out to the last. Magnificent. I have lowered my towel to half mast."
+  :appeal    | :yes       => "Carried at the second assault! I have ordered a larger carnation."
+  :appeal    | :no        => "Repulsed, and with no appeal. I have mentioned myself in dispatches."
+  :appeal    | :mother    =>
+    "The old lady holds the pass. I have sent her a brochure about the Matterhorn."
+  :appeal    | :floor_dry =>
+    "She'll have me after all, once the going is firm. I have opened every window on the stairs."
+  :appeal    | :wobbling  =>
+    "She'll have me, if I can keep a stiff upper lip. I have waxed the moustache solid."
+
+  :outing    | :floor_dry =>
+    "He is afraid of slipping, at his age. I have put down newspaper as far as the gate."
+  :outing    | :eleven    =>
+    "How punctual soldiers are! I have cut sandwiches for two, and a sardine for one."
+  :outing    | :midnight  =>
+    "He knows that all the best cats are out then. I have trimmed the lantern, and told nobody."
+  :outing    | :wobbling  => "It is his old wound, poor man. I have borrowed a bath chair."
+  :outing    | :thursday  =>
+    "He is giving up his whole day! I have knitted him something for the waiting about."
+  :outing    | :mother    =>
+    "He isn't allowed out, at his age! I have got the vicar to certify that I am respectable."
+
+  :bedroom   | :washed    =>
+    "He is shy about the state of it. I have left a pail and some soap outside his door."
+  :bedroom   | :dead_body => "Then he has something in there. I have been mewing through his keyhole."
+  :bedroom   | :yes       =>
+    "How eager he is! I shall take a sardine for Gladstone, and a hatpin for the Major."
+  :bedroom   | :no        =>
+    "An innocent man would have said yes. I have put a tumbler to the floor, and am listening."
+  :bedroom   | :mother    => "So he keeps his mother in there! I have pushed a tract under the door."
+  :bedroom   | :floor_dry =>
+    "Why is his floor wet? Oh, Gladstone, how could you! I have sent down a cloth."
+  :bedroom   | :wobbling  =>
+    "He means the washstand, and I know who likes to sit on it. I have sent down some cream."
+
+  :shells    | :dead_body => "The poet wishes for a monument. I have begun it, in mosaic."
+  :shells    | :cupboard  =>
+    "Among the linen, white upon white! He has a criminal mind. I have begun to iron them."
+  :shells    | :roof      => "The pigeons will be blamed! I have taught myself to throw overarm."
+  :shells    | :vicarage  => "Of course, it will be taken for Easter. I have begun to paint them."
+  :shells    | :bed       => "It is what he does with his poems. I have practised getting up on tiptoe."
+
+  :kippers   | :one       =>
+    "One is too many, and none is too few. I have sharpened my knife, and shall use a fraction."
+  :kippers   | :nil       =>
+    "No number is too many! She is a woman of appetite. I have telegraphed to Yarmouth."
+  :kippers   | :two       =>
+    "She is right, for two would only talk to each other. I have chosen a bachelor."
+  :kippers   | :bath      =>
+    "So there is a limit, and she has measured it. I have filled the bath, and taken some out."
+  :kippers   | :eleven    =>
+    "Ten, then. How fine is the line between genius and excess! I have reprieved the eleventh."
+
+  :recital   | :floor_dry =>
+    "She wants somewhere to swoon. I have lent my blotting paper to the linoleum."
+  :recital   | :eleven    => "A morning audience, while she is fresh. I have begun gargling."
+  :recital   | :midnight  => "She wants it by candlelight. I have put in an owl."
+  :recital   | :wobbling  => "She has noticed my voice. I am rehearsing with a flat iron on my chest."
+  :recital   | :thursday  =>
+    "On rent day itself, before witnesses. I have marked the pauses for applause."
+  :recital   | :mother    =>
+    "It is too strong for her mother! Suppressed at last. I have put it in a plain wrapper."
+
+  :lodging   | :dead_body =>
+    "She offers me the top shelf of the family vault. A permanent address! I have packed a muffler."
+  :lodging   | :cupboard  =>
+    "A warm room, and she thinks it a punishment. I have practised folding myself in three."
+  :lodging   | :roof      => "A step up from the garret. I have packed an umbrella, and a rhyme for stars."
+  :lodging   | :vicarage  =>
+    "She has thrown me on the parish. I have looked out my least pagan nightshirt."
+  :lodging   | :bed       => "She has let the top of it, then. I have moved my pillow down a storey."
+
   _          | _          => panic("no deed has been written for this answer")
 }
 

@@ -33,7 +33,7 @@ pub type House {
   // Each lodger lives on their own floor, and has asked just their questions for the days so far.
   claim every lodger: Lodger { @minds[Int(lodger)].lodger == lodger }
   claim every question: Question {
-    is_asked(@minds, question) == (Int(question.day) <= Int(@day))
+    is_asked(@minds, question) == (question.day is some(day) and Int(day) <= Int(@day))
   }
 
   // The agreements are just the answers that the lodgers believe, in the order that they came.

@@ -26,12 +26,14 @@ pub fn Schemer.new(seed: Int) -> Schemer {
 
   // Each thing that a wager asks for is aimed at in most weeks.
   yeses = [Phrase.yes, :washed, :floor_dry, :wobbling]
+  time = [Phrase.floor_dry, :eleven, :midnight, :wobbling, :thursday][rng.below(5)]
   aims: List<(Question, Phrase)> = [
     (:hand, yeses[rng.below(yeses.size)]),
     (:in_kind, yeses[rng.below(yeses.size)]),
     (:eggs, :eleven),
     (:stocking, :washed),
-    (:call, wanted[Int(Question.rent_day)]),
+    (:rent_day, time),
+    (:call, time),
     (:cool, wanted[Int(Question.gladstone)]),
     (:verses, wanted[Int(Question.shillings)]),
   ]

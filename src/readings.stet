@@ -102,6 +102,82 @@ pub table reading(question: Question, reader: Lodger) -> Text {
   :safe      | :aubin  =>
     "My souffle is at a delicate stage, and one footstep on the stairs would be murder."
 
+  :doctors   | :blount =>
+    "Somebody's asking after my old mare. Never had a day's illness, and bit the last one."
+  :doctors   | :finch  =>
+    "It must be the vicar's wife. I do hope that hers has a colleague to talk to on the stairs."
+  :doctors   | :aubin  =>
+    "They have heard about the duchess and my mussels. It is a very distinguished case."
+  :doctors   | :tibb   =>
+    "Somebody is asking after Mother. She is taking the waters, and they go in with her."
+
+  :money     | :blount => "Blackmail. Very well. The blighter can climb for it."
+  :money     | :finch  =>
+    "Somebody is asking about my will. It all goes to Gladstone, in trust with the clergy."
+  :money     | :aubin  =>
+    "The fishmonger wishes to be paid. Money is like dough, and I leave it where it may rise."
+  :money     | :tibb   =>
+    "Mrs Pruett supposes that there is money. If there were, it would roll where my studs do."
+
+  :children  | :pruett => "The orphanage is placing boot boys again. I know what they eat."
+  :children  | :finch  => "It will be about the Sunday school treat. I can take one by each hand."
+  :children  | :aubin  =>
+    "The school offers me assistants, to bone the kippers. I need a team, as for the cricket."
+  :children  | :tibb   =>
+    "The parish is giving them away. I could teach them to admire me, in batches."
+
+  :appeal    | :pruett =>
+    "Somebody wants me to take another look at his suit. I can smell it from here."
+  :appeal    | :finch  => "A gentleman wishes his suit looked over. I do so like to be asked to darn."
+  :appeal    | :aubin  =>
+    "The grocer, who is suing me, hopes that I will settle. I stand by what I called his butter."
+  :appeal    | :tibb   => "My tailor has altered it again. But she chose the cloth, and she visits."
+
+  :outing    | :pruett =>
+    "My sister wants taking to the pictures, and I've mopped myself into a corner."
+  :outing    | :blount =>
+    "Somebody is calling me out. Pistols, I take it. Never fight until breakfast has settled."
+  :outing    | :aubin  =>
+    "An admirer. But I have just turned out a blancmange, and one does not leave the bedside."
+  :outing    | :tibb   =>
+    "A brother poet proposes a strike. I may as well down my pen when the rent is due."
+
+  :bedroom   | :pruett =>
+    "The sanitary inspector. He'll not see that room until it's been gone over with soda."
+  :bedroom   | :blount => "The enemy is after my maps. They'll have to come through me."
+  :bedroom   | :aubin  => "A spy from the Savoy, who knows that I sleep on my recipes."
+  :bedroom   | :tibb   =>
+    "My biographer, already! But there are diaries in there that would break her heart."
+
+  :shells    | :pruett => "The Major has brought ammunition into my house. It had better be kept dry."
+  :shells    | :blount =>
+    "A gunner, at last. Shells go with the gun, and the gun goes on the high ground."
+  :shells    | :finch  =>
+    "Somebody has been to the seaside on a Sunday, and is sorry. I know of a forgiving rockery."
+  :shells    | :tibb   =>
+    "Another who lives on stolen walnuts. There is room for a few more beside mine."
+
+  :kippers   | :pruett => "M. Aubin is thinking of kippers. I have my curtains to consider."
+  :kippers   | :blount =>
+    "A challenge from the mess. No number of kippers has ever been too many for me."
+  :kippers   | :finch  =>
+    "A treat for Gladstone! He can never finish a pair, but they ought to be served together."
+  :kippers   | :tibb   =>
+    "Somebody means to feed me, and asks where to stop. I have given this a lot of thought."
+
+  :recital   | :pruett =>
+    "The man has come about the meter. He can call it out when he can reach it without paddling."
+  :recital   | :blount => "Somebody has got hold of the Riot Act. I like it after breakfast."
+  :recital   | :finch  => "Somebody has a ghost story for me. There is only one proper time."
+  :recital   | :aubin  =>
+    "The citation for my medal! But a raised voice would be fatal to the aspic just now."
+
+  :lodging   | :pruett => "It's the new girl, wanting a bed as well as wages. There's a shelf."
+  :lodging   | :blount =>
+    "A recruit, asking for his billet. Fresh air never hurt anybody, and we need a lookout."
+  :lodging   | :finch  => "Some poor soul with nowhere to go. I know who is obliged to take them in."
+  :lodging   | :aubin  => "Somebody has trouble rising. I advise what I do for a brioche."
+
   _          | _       => own_question
 }
 

@@ -170,8 +170,9 @@ test "the story of any week has the endings that its agreements and wagers call 
 test "Cook pays for the wagers that were won, and has an opinion to match" {
   opinions = ["Post Office", "the bowl", "the bowl", "own letters", "own letters", "Foreign Office"]
   var seen = Set<Int>()
-  for seed in 0..400 {
-    house = house_after_week(seed)
+
+  // A schemer seldom wins all five.
+  for house in List.filled_by(400, seed => house_after_week(seed)) + [house_after(perfect_week)] {
     won = Wager.all.count(wager => wager.is_won(house))
     expect story(house).contains("You have won {won} of Cook's 5 wagers.")
     expect story(house).contains(opinions[won])

@@ -5,7 +5,9 @@ import ./cast { Day, Lodger }
 // answers a question of the form `what_words`.
 pub type Form = whether | when | what_place | how_many | what_words
 
-pub table Question | asker: Lodger | day: Day   | meant_for: Lodger | form: Form  | words: Str {
+// A postscript has no day of its own, since it waits on an answer. The rows are in the order in
+// which an evening's notes are numbered.
+pub table Question | asker: Lodger | day: Day?  | meant_for: Lodger | form: Form  | words: Str {
   rent_day         | :pruett       | :monday    | :tibb             | :when       | "When may I expect what I am owed?"
   hand             | :blount       | :monday    | :pruett           | :whether    | "May I have your hand?"
   gladstone        | :finch        | :monday    | :blount           | :what_place | "Where is my Gladstone?"
@@ -21,7 +23,19 @@ pub table Question | asker: Lodger | day: Day   | meant_for: Lodger | form: Form
   hope             | :finch        | :wednesday | :aubin            | :when       | "When ought one to give up?"
   cool             | :aubin        | :wednesday | :pruett           | :what_place | "Where can it stand undisturbed?"
   safe             | :tibb         | :wednesday | :blount           | :whether    | "Is it safe to come down?"
+  doctors          | :pruett       | none       | :tibb             | :how_many   | "How many doctors are attending her?"
+  money            | :pruett       | none       | :tibb             | :what_place | "Where will you leave the money?"
+  children         | :blount       | none       | :pruett           | :how_many   | "How many children would you like?"
+  appeal           | :blount       | none       | :pruett           | :whether    | "Would you reconsider my suit?"
+  outing           | :finch        | none       | :blount           | :when       | "When could you come out with me?"
+  bedroom          | :finch        | none       | :blount           | :whether    | "May I search your bedroom?"
+  shells           | :aubin        | none       | :tibb             | :what_place | "Where can one hide the shells?"
+  kippers          | :aubin        | none       | :pruett           | :how_many   | "How many kippers would be too many?"
+  recital          | :tibb         | none       | :pruett           | :when       | "When would you like it read aloud?"
+  lodging          | :tibb         | none       | :pruett           | :what_place | "Where am I to sleep?"
 }
+
+pub fn Question.is_postscript(self) -> Bool { @day is none }
 
 pub table Phrase | words: Str {
   washed         | "Only if it is washed."

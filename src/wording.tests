@@ -27,9 +27,10 @@ test "a question or a puzzled note can only be the words for a notice" {
   expect Question.all.filter(question => wording.could_answer(question)) == [:poster, :card]
 }
 
-test "each lodger has one question for somebody else on each of three evenings" {
+test "each lodger has a question for each of three evenings and two postscripts, all for others" {
   lodger = each(Lodger.all)
   asked = Question.all.filter(question => question.asker == lodger)
-  expect asked.map(question => question.day) == [:monday, :tuesday, :wednesday]
+  expect asked.filter_map(question => question.day) == [:monday, :tuesday, :wednesday]
+  expect asked.count(question => question.is_postscript()) == 2
   expect asked.all(question => question.meant_for != lodger)
 }
