@@ -274,6 +274,17 @@ pub fn Mind.answer_to(self, question: Question) -> Wording? {
   @settled.first_where(answer => answer.question == question)?.note
 }
 
+// The same, if it's a reply, as it is for every question but a "What shall I...?"
+pub fn Mind.reply_to(self, question: Question) -> Phrase? {
+  if @answer_to(question) is some(:reply(phrase)) { phrase } else { none }
+}
+
+pub fn Mind.has_asked(self, question: Question) -> Bool {
+  claim result == records_asking(@diary, question)
+
+  @diary.any(entry => entry is :asked(asked, _) and asked == question)
+}
+
 // The note that a lodger sends back after reacting this way to `note`.
 pub fn Reaction.written_back(self, note: Wording) -> Wording? {
   claim (result is none) == (self is :fitted(_))

@@ -83,7 +83,7 @@ pub fn reply_to(house: House, question: Question) -> Phrase? {
 
   claim if result is some(phrase) { wording.suits(phrase, question.form) }
 
-  if house.mind(question.asker).answer_to(question) is some(:reply(phrase)) { phrase } else { none }
+  house.mind(question.asker).reply_to(question)
 }
 
 pub fn shared_reply(house: House, first: Question, second: Question) -> Phrase? {
@@ -92,7 +92,7 @@ pub fn shared_reply(house: House, first: Question, second: Question) -> Phrase? 
 }
 
 pub fn is_encouraged(house: House, question: Question) -> Bool {
-  reply_to(house, question) is some(:yes | :washed | :floor_dry | :wobbling)
+  reply_to(house, question) is some(reply) and reply.is_some_yes()
 }
 
 // "Not while Mother is alive" answers when, but nobody could keep it as an appointment.

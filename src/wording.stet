@@ -70,6 +70,8 @@ pub table suits(phrase: Phrase, form: Form) -> Bool {
   _                                        | _                        => false
 }
 
+pub fn Phrase.is_some_yes(self) -> Bool { self is :yes | :washed | :floor_dry | :wobbling }
+
 pub type Puzzle = pardon | meaning(Phrase) | which(Phrase, Phrase)
 
 // All that a lodger sees of a note. It doesn't say who wrote it, or why.

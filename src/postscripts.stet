@@ -1,0 +1,73 @@
+// What a lodger asks next, having slept on an answer. These take one mind, and not the house, so
+// that what other floors know can make no difference.
+import ./cast { Lodger }
+import ./mind { Answer, Mind, records_asking }
+import ./wording { Phrase, Question }
+
+// The postscript that the lodger would send if an evening began now.
+pub fn unsent(mind: Mind) -> Question? {
+  claim every question: Question {
+    (result == question)
+      == (is_called_for(question, mind.settled) and not records_asking(mind.diary, question))
+  }
+
+  question = postscript(mind.lodger, try slept_on(mind))
+  if mind.has_asked(question) { none } else { question }
+}
+
+// The answer that decides the lodger's postscript.
+pub fn slept_on(mind: Mind) -> Phrase? { mind.reply_to(monday_question(mind.lodger)) }
+
+table monday_question(lodger: Lodger) -> Question {
+  :pruett => :rent_day
+  :blount => :hand
+  :finch  => :gladstone
+  :aubin  => :eggs
+  :tibb   => :in_kind
+}
+
+fn postscript(lodger: Lodger, belief: Phrase) -> Question {
+  match lodger {
+    :pruett => if belief == :mother { :doctors } else { :money }
+    :blount => if belief.is_some_yes() { :children } else { :appeal }
+    :finch => if belief is :roof | :vicarage { :outing } else { :bedroom }
+    :aubin => if belief is :eleven | :bath { :shells } else { :kippers }
+    :tibb => if belief.is_some_yes() { :recital } else { :lodging }
+  }
+}
+
+// Whether a lodger with these beliefs has cause to send this postscript.
+pub spec fn is_called_for(question: Question, beliefs: [Answer]) -> Bool {
+  mother = believes(beliefs, :rent_day, :mother)
+  accepted = believes_yes(beliefs, :hand)
+  far_off = believes(beliefs, :gladstone, :roof) or believes(beliefs, :gladstone, :vicarage)
+  many_eggs = believes(beliefs, :eggs, :eleven) or believes(beliefs, :eggs, :bath)
+  match question {
+    :doctors => mother
+    :money => is_answered(beliefs, :rent_day) and not mother
+    :children => is_answered(beliefs, :hand) and accepted
+    :appeal => is_answered(beliefs, :hand) and not accepted
+    :outing => far_off
+    :bedroom => is_answered(beliefs, :gladstone) and not far_off
+    :shells => many_eggs
+    :kippers => is_answered(beliefs, :eggs) and not many_eggs
+    :recital => believes_yes(beliefs, :in_kind)
+    :lodging => is_answered(beliefs, :in_kind) and not believes_yes(beliefs, :in_kind)
+    else => false
+  }
+}
+
+spec fn believes(beliefs: [Answer], question: Question, phrase: Phrase) -> Bool {
+  beliefs.has(Answer { question, note: :reply(phrase) })
+}
+
+spec fn believes_yes(beliefs: [Answer], question: Question) -> Bool {
+  believes(beliefs, question, :yes)
+    or believes(beliefs, question, :washed)
+    or believes(beliefs, question, :floor_dry)
+    or believes(beliefs, question, :wobbling)
+}
+
+spec fn is_answered(beliefs: [Answer], question: Question) -> Bool {
+  any answer in beliefs { answer.question == question }
+}
