@@ -82,7 +82,7 @@ test "a reply that's been puzzled over and repeated still means what it did" {
 }
 
 test "the wagers show how things stand" {
-  response = last_response(["1 2", "6 4", "next", "10 1", "12 4", "wagers"])
+  response = last_response(["1 2", "6 4", "next", "10 1", "13 4", "wagers"])
   expect response.contains("[ ] Marry off the Major.")
   expect response.contains("[x] Perfect the pudding.")
   expect response.ends_with("Agreements at cross purposes: 1. Found out by: nobody.")
@@ -108,8 +108,9 @@ test "an empty lift says what to do next, until Thursday" {
   monday = "1 5, 6 1, 2 1, 7 2, 3 2, 8 3, 4 1, 9 4, 5 1, 10 5"
   expect last_response(monday.split(',').list()).ends_with("The lift is empty. Type next.")
 
-  week = "{monday}, n, 13 3, 11 5, 16 1, 12 3, 17 2, 14 3, 18 4, 15 1, 19 5, "
-    + "n, 20 1, 21 1, 25 2, 22 4, 26 3, 23 1, 27 4, 24 2, 28 5, n, look"
+  week = "{monday}, n, 13 3, 11 5, 21 1, 12 3, 22 2, 14 3, 23 4, 15 1, 24 5, "
+    + "16 5, 25 1, 17 1, 26 2, 18 2, 27 3, 19 5, 28 4, 20 1, 29 5, "
+    + "n, 30 1, 31 1, 35 2, 32 4, 36 3, 33 1, 37 4, 34 2, 38 5, n, look"
   expect last_response(week.split(',').list()).ends_with("The lift is empty.")
 }
 
@@ -132,7 +133,7 @@ test "'Not while Mother is alive' answers when" {
       + `That settles "When may I expect what I am owed?" So he has expectations. I have stopped `
       + "sending his mother my calf's-foot jelly. In the lift:"
   )
-  expect last_response(["2 5", "6 1", "5 3", "7 2", "next", "next", "11 5", "18 2"]).starts_with(
+  expect last_response(["2 5", "6 1", "5 3", "7 2", "next", "next", "11 5", "20 2"]).starts_with(
     `Floor 2. Major Blount reads: "Not while Mother is alive." `
       + `That settles "When may I call upon you?" A siege, then. I have laid in biscuit, and sent `
       + "the old lady a toboggan. In the lift:"
@@ -179,4 +180,28 @@ test "a question on its own poster counts towards the fifth wager, and Cook's te
     "[ ] Have 8 agreements at cross purposes, each on a note that wasn't written in answer to that "
       + "question, and let nobody find out. Agreements at cross purposes: 1. Found out by: nobody."
   )
+}
+
+test "a postscript is replied to, fitted and agreed like any other question" {
+  expect last_response(["5 1", "6 5", "next", "12 2"]).starts_with(
+    `Floor 2. Major Blount reads: "When would you like it read aloud?" Somebody has got hold of `
+      + `the Riot Act. I like it after breakfast. Back comes: "Eleven."`
+  )
+  expect last_response(["5 1", "6 5", "next", "12 2", "13 5"]).starts_with(
+    `Floor 5. Mr Tibb reads: "Eleven." That settles "When would you like it read aloud?" A morning `
+      + "audience, while she is fresh. I have begun gargling. In the lift:"
+  )
+  expect last_response(["5 1", "6 5", "next", "12 2", "13 5", "agreements"]).ends_with(
+    `Mr Tibb and Major Blount are agreed: "Eleven." Mr Tibb asked "When would you like it read `
+      + `aloud?" Major Blount was, for once, answering that.`
+  )
+}
+
+test "a postscript can be painted on a notice, puzzle its writer, and be contradicted" {
+  expect last_response(["5 1", "6 5", "next", "12 3"])
+    .contains("under it: WHEN WOULD YOU LIKE IT READ ALOUD?")
+  expect last_response(["5 1", "6 5", "next", "12 5"])
+    .contains(`That is just what I have been wondering myself. Back comes: "I beg your pardon?"`)
+  expect last_response(["5 1", "6 5", "next", "12 2", "13 5", "1 5", "14 5"])
+    .contains("an answer to 'When would you like it read aloud?' and it was 'Eleven.'")
 }

@@ -1,6 +1,7 @@
 // The house: where every note is, and what each lodger has made of them.
 import ./cast { Day, Lodger }
 import ./mind { Answer, Entry, Mind, Reaction, records_asking }
+import ./postscripts { is_called_for }
 import ./wording { Question, Wording }
 
 pub type Place = lift | floor(Lodger)
@@ -30,10 +31,16 @@ pub type House {
   // No note is ever lost or reworded, and one that has been delivered stays where it is.
   claim every method { keeps_notes((old self).notes, @notes) }
 
-  // Each lodger lives on their own floor, and has asked just their questions for the days so far.
+  // Each lodger lives on their own floor, and has asked just their usual questions for the days so
+  // far.
   claim every lodger: Lodger { @minds[Int(lodger)].lodger == lodger }
   claim every question: Question {
-    is_asked(@minds, question) == (question.day is some(day) and Int(day) <= Int(@day))
+    if question.day is some(day) { is_asked(@minds, question) == (Int(day) <= Int(@day)) }
+  }
+
+  // No question is sent twice in a week, and none is sent that its asker doesn't remember.
+  claim every question: Question {
+    times_sent(@notes, question) == if is_asked(@minds, question) { 1 } else { 0 }
   }
 
   // The agreements are just the answers that the lodgers believe, in the order that they came.
@@ -77,6 +84,10 @@ spec fn is_asked(minds: [Mind; 5], question: Question) -> Bool {
   records_asking(minds[Int(question.asker)].diary, question)
 }
 
+spec fn times_sent(notes: [Note], question: Question) -> Int {
+  notes.count(note => note.wording == :question(question))
+}
+
 spec fn copies_held(notes: [Note], lodger: Lodger, wording: Wording) -> Int {
   notes.count(note => note.wording == wording and note.place == :floor(lodger))
 }
@@ -106,7 +117,7 @@ spec fn agreed_by(agreements: [Agreement], lodger: Lodger) -> [Answer] {
 pub type Refusal = no_such_note | already_delivered(Lodger) | week_is_over
 
 pub fn House.new() -> House {
-  claim result.day == :monday and result.notes == notes_asking(Question.all, :monday)
+  claim result.day == :monday and result.notes == notes_asking(Question.all, :monday, result.minds)
 
   var minds = [Mind(:pruett), Mind(:blount), Mind(:finch), Mind(:aubin), Mind(:tibb)]
   var notes = List<Note>()
@@ -227,9 +238,12 @@ pub fn House.next_day(edit self) {
   claim if succeeds { Int(@day) == Int(old @day) + 1 }
   claim never panics
 
-  // All that happens overnight is that the new day's questions are asked.
+  // All that happens overnight is that the new day's questions and postscripts are asked.
   claim every id, note in old @notes { @notes[id] == note }
-  claim if succeeds { @notes == old @notes + notes_asking(Question.all, @day) }
+  claim if succeeds {
+    @notes == old @notes + notes_asking(Question.all, @day, old @minds)
+  }
+
   claim if succeeds { have_only_asked(old @minds, @minds, Question.all, @day) }
   claim @agreements == old @agreements
 
@@ -244,16 +258,21 @@ fn serve_dessert(day: Day, edit minds: [Mind; 5], edit notes: List<Note>) {
     if question.day == day { not is_asked(minds, question) }
   }
 
-  claim notes == old notes + notes_asking(Question.all, day)
+  claim notes == old notes + notes_asking(Question.all, day, old minds)
   claim have_only_asked(old minds, minds, Question.all, day)
 
   // These follow from the two above, in the terms of the house's claims.
   claim every question: Question {
-    is_asked(minds, question) == (is_asked(old minds, question) or question.day == day)
+    is_asked(minds, question) == (is_asked(old minds, question) or is_due(question, day, old minds))
   }
 
   claim every question: Question {
-    if question.day == day { has_written(notes, question.asker, :question(question)) }
+    times_sent(notes, question)
+      == times_sent(old notes, question) + if is_due(question, day, old minds) { 1 } else { 0 }
+  }
+
+  claim every question: Question {
+    if is_due(question, day, old minds) { has_written(notes, question.asker, :question(question)) }
   }
 
   claim every lodger: Lodger, wording: Wording {
@@ -262,23 +281,36 @@ fn serve_dessert(day: Day, edit minds: [Mind; 5], edit notes: List<Note>) {
   }
 
   for at, question in Question.all {
-    invariant notes == old notes + notes_asking(Question.all[..at], day)
+    invariant notes == old notes + notes_asking(Question.all[..at], day, old minds)
     invariant have_only_asked(old minds, minds, Question.all[..at], day)
 
-    if question.day != day { continue }
+    if not asks_tonight(minds[Int(question.asker)], question, day) { continue }
     minds[Int(question.asker)].ask(question, day)
     notes.push(Note { wording: :question(question), writer: question.asker })
   }
 }
 
-// A note in the lift for each of these questions that belongs to the day.
-spec fn notes_asking(questions: [Question], day: Day) -> [Note] {
+fn asks_tonight(asker: Mind, question: Question, day: Day) -> Bool {
+  question.day == day or (day is :tuesday | :wednesday and postscripts.unsent(asker) == question)
+}
+
+// Whether the question is one of the day's five, or a new postscript that its asker's own beliefs
+// call for as Tuesday or Wednesday begins.
+spec fn is_due(question: Question, day: Day, minds: [Mind; 5]) -> Bool {
+  question.day == day
+    or (day is :tuesday | :wednesday
+      and is_called_for(question, minds[Int(question.asker)].settled)
+      and not is_asked(minds, question))
+}
+
+// A note in the lift for each of these questions that's due.
+spec fn notes_asking(questions: [Question], day: Day, minds: [Mind; 5]) -> [Note] {
   questions
-    .filter(question => question.day == day)
+    .filter(question => is_due(question, day, minds))
     .map(question => Note { wording: :question(question), writer: question.asker })
 }
 
-// Whether each lodger has asked their own of these questions for the day, and done nothing else.
+// Whether each lodger has asked their own of these questions that are due, and done nothing else.
 spec fn have_only_asked(
   before: [Mind; 5],
   after: [Mind; 5],
@@ -286,7 +318,7 @@ spec fn have_only_asked(
   day: Day,
 ) -> Bool {
   every lodger: Lodger {
-    asked = questions.filter(question => question.day == day and question.asker == lodger)
+    asked = questions.filter(question => is_due(question, day, before) and question.asker == lodger)
     was = before[Int(lodger)]
     now = after[Int(lodger)]
     now.lodger == was.lodger

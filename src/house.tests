@@ -1,3 +1,5 @@
+import ./playing { house_after }
+
 test "each evening puts five more questions in the lift, until Thursday" {
   var house = House.new()
   for expected in [5, 10, 15] {
@@ -30,4 +32,14 @@ test "only a note that's in the lift can be delivered" {
 test "each lodger lives on their own floor" {
   lodger = each(Lodger.all)
   expect House.new().mind(lodger).lodger == lodger
+}
+
+test "a postscript's answer stands when Monday's is canceled" {
+  house = house_after("2 5, 6 1, next, 12 5, 13 1, 1 5, 14 1")
+  expect house.mind(:pruett).open == [:shillings, :rent_day]
+  expect house.agreements.map(agreement => agreement.question) == [:doctors]
+}
+
+test "an answer that comes on Wednesday brings no postscript" {
+  expect house_after("next, next, 3 2, 8 3, 16 3, next").mind(:finch).open == [:hope]
 }

@@ -1,6 +1,6 @@
 // Checks the house against a plain model of the spec, which works on the words of the notes.
-import ./cast { Lodger }
-import ./house { House }
+import ./cast { Day, Lodger }
+import ./house { House, Note }
 import ./playing
 import ./mind { Mind }
 import ./wording { Phrase, Question }
@@ -36,6 +36,7 @@ type Model {
   open: List<Text> = [],
   believed: List<(Text, Text)> = [],
   knows_of_mix_up: Bool = false,
+  asked: List<Text> = [],
 }
 
 // Returns whether the note was taken as an answer.
@@ -61,6 +62,31 @@ fn Model.receive(edit self, note: Str) -> Bool {
   false
 }
 
+fn is_yes(answer: Str) -> Bool {
+  ["Yes", "Only if", "When the", "As soon"].any(opening => answer.starts_with(opening))
+}
+
+fn Model.belief(self, question: Str) -> Text? {
+  @believed.first_where(((asked, _)) => asked == question)?.1
+}
+
+fn Model.postscript(self, lodger: Lodger) -> Text? {
+  answer = try @belief(try @asked.first())
+  match lodger {
+    :pruett if answer == "Not while Mother is alive." => "How many doctors are attending her?"
+    :pruett => "Where will you leave the money?"
+    :blount if is_yes(answer) => "How many children would you like?"
+    :blount => "Would you reconsider my suit?"
+    :finch if answer.contains("roof") or answer.contains("vicarage") =>
+      "When could you come out with me?"
+    :finch => "May I search your bedroom?"
+    :aubin if answer == "Eleven." or answer.contains("bath") => "Where can one hide the shells?"
+    :aubin => "How many kippers would be too many?"
+    :tibb if is_yes(answer) => "When would you like it read aloud?"
+    :tibb => "Where am I to sleep?"
+  }
+}
+
 fn expect_same(house: House, models: [Model]) {
   for lodger in Lodger.all {
     mind = house.mind(lodger)
@@ -76,22 +102,43 @@ fn expect_same(house: House, models: [Model]) {
   }
 }
 
-fn ask_todays_questions(house: House, edit models: [Model]) {
+// Returns the evening's notes, in order.
+fn ask_todays_questions(day: Day, edit models: [Model]) -> List<(Lodger, Text)> {
+  var notes = List<(Lodger, Text)>()
   for question in Question.all {
-    if question.day == house.day { models[Int(question.asker)].open.push(question.words) }
+    if question.day == day { notes.push((question.asker, question.words)) }
   }
+
+  for lodger in Lodger.all {
+    postscript = models[Int(lodger)].postscript(lodger) else continue
+    if day != :thursday and not models[Int(lodger)].asked.has(postscript) {
+      notes.push((lodger, postscript))
+    }
+  }
+
+  for (lodger, words) in notes {
+    models[Int(lodger)].open.push(words)
+    models[Int(lodger)].asked.push(words)
+  }
+
+  notes
 }
 
-test "every lodger agrees with the model through 300 random weeks and 300 scheming ones" {
-  var discoveries = 0
-  for seed in 0..600 {
+fn written(notes: [Note]) -> List<(Lodger, Text)> {
+  notes.map(note => (note.writer, note.wording.words()))
+}
+
+test "every lodger agrees with the model through 300 random, 300 scheming and 300 meddling weeks" {
+  var discoveries = 0, asked = Set<Text>(), changes_of_mind = Set<Lodger>()
+  for seed in 0..900 {
     var house = House.new(), models = List.filled(5, Model {})
-    ask_todays_questions(house, edit models)
-    for move in playing.week(seed) {
+    expect written(house.notes) == ask_todays_questions(:monday, edit models)
+    for move in if seed < 600 { playing.week(seed) } else { playing.meddling_week(seed) } {
       match move {
         :next_day => {
+          earlier = house.notes.size
           house.next_day()
-          ask_todays_questions(house, edit models)
+          expect written(house.notes[earlier..]) == ask_todays_questions(house.day, edit models)
         }
         :deliver(id, reader) => {
           waiting = house.in_lift().size
@@ -104,9 +151,14 @@ test "every lodger agrees with the model through 300 random weeks and 300 schemi
       expect_same(house, models)
     }
 
-    if seed % 2 == 0 { discoveries += models.count(model => model.knows_of_mix_up) }
+    if seed < 600 and seed % 2 == 0 { discoveries += models.count(model => model.knows_of_mix_up) }
+    for model in models { asked.extend(model.asked) }
+    changes_of_mind.extend(Lodger.all.filter(lodger => models[Int(lodger)].asked.size == 5))
   }
 
   // The random weeks have to include lodgers who find out, and lodgers who don't.
   expect 100 < discoveries < 900
+
+  // Every postscript has to be sent in some week, and every lodger has to send both in one.
+  expect asked.size == Question.all.size and changes_of_mind.size == Lodger.all.size
 }

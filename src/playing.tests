@@ -90,6 +90,38 @@ pub fn week(seed: Int) -> List<Move> {
   moves
 }
 
+// A week spent changing people's minds about Monday, which the other weeks hardly ever do.
+pub fn meddling_week(seed: Int) -> List<Move> {
+  var rng = random.new(seed), house = House.new(), moves = List<Move>()
+  while not house.is_over() {
+    move = meddling_move(house, edit rng)
+    play(edit house, move)
+    moves.push(move)
+  }
+
+  moves
+}
+
+fn meddling_move(house: House, edit rng: random.Rng) -> Move {
+  var best = List<Move>(), useful = List<Move>()
+  for id in house.in_lift() {
+    for reader in Lodger.all {
+      var mind = copy house.mind(reader)
+      match mind.receive(house.notes[id].wording) {
+        :fitted(question) if question.day == :monday => best.push(:deliver(id, reader))
+        :contradicted(conflict) if conflict.question.day == :monday and house.day != :monday =>
+          best.push(:deliver(id, reader))
+        :fitted(_) | :replied(_, _) | :repeated(_, _) => useful.push(:deliver(id, reader))
+        :contradicted(_) | :puzzled => {}
+      }
+    }
+  }
+
+  if rng.below(40) == 0 { return :next_day }
+  if rng.below(3) > 0 and rng.choice(best) is some(move) { return move }
+  rng.choice(useful) else :next_day
+}
+
 pub fn play(edit house: House, move: Move) {
   match move {
     :deliver(id, reader) => _ = house.deliver(id, reader)
@@ -105,8 +137,8 @@ pub fn house_after_week(seed: Int) -> House {
 
 // A week that wins every wager, as "note floor" or "next", up to Wednesday night.
 pub const perfect_week = "1 2, 6 4, 2 1, 5 3, 7 5, 8 2, 3 2, 4 3, next, "
-  + "14 1, 16 4, 10 1, 13 3, 11 3, 17 5, 12 5, 18 2, next, "
-  + "15 1, 20 4, 21 4, 24 1, 25 2, 22 2, 26 3, 9 4"
+  + "14 1, 19 4, 10 1, 13 3, 11 3, 20 5, 12 5, 21 2, next, "
+  + "15 1, 23 4, 24 4, 27 1, 28 2, 25 2, 29 3, 9 4"
 
 pub fn house_after(moves: Str) -> House {
   var house = House.new()

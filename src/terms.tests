@@ -87,7 +87,7 @@ fn printed_wagers(house: House) -> List<PrintedWager> {
 test "Cook ticks a wager just when all that its printed terms demand is met" {
   // None of the 400 weeks has both Mrs Pruett and an accepted Major waiting on Mother.
   var houses = List.filled_by(400, seed => playing.house_after_week(seed))
-  houses.push(playing.house_after("2 5, 6 1, 5 3, 7 2, next, next, 11 5, 18 2"))
+  houses.push(playing.house_after("2 5, 6 1, 5 3, 7 2, next, next, 11 5, 20 2"))
 
   var deciding = Set<Text>()
   for house in houses {

@@ -24,13 +24,13 @@ test "a perfect week has every happy ending" {
 }
 
 test "two lodgers who are sent to one place meet there" {
-  expect story(house_after("3 5, 6 3, next, 8 5, 12 2")).contains("gives only his name and rank")
+  expect story(house_after("3 5, 6 3, next, 8 5, 13 2")).contains("gives only his name and rank")
   expect story(house_after("next, 7 5, 11 2, next, 15 5, 17 4")).contains("medal to trousers")
 }
 
 test "an accepted Major doesn't knock while Mother is alive, whenever the rent is expected" {
   moves = each(
-    "2 5, 6 1, 5 3, 7 2, next, next, 11 5, 18 2",  // Mrs Pruett was told the same.
+    "2 5, 6 1, 5 3, 7 2, next, next, 11 5, 20 2",  // Mrs Pruett was told the same.
     "2 5, 1 5, 7 1, 5 3, 8 2, next, next, 6 2",    // She was told Thursday.
     "2 5, 5 3, 7 2, next, next, 6 2",              // She doesn't know.
   )
@@ -205,9 +205,9 @@ test "a place or a time in a sentence is the one in the reply" {
 
 test "a lodger who was given two answers isn't said to have had none" {
   expect not cat(house_after("3 2, 6 3, 5 2, 7 3")).contains("told nowhere")
-  expect not rent(house_after("5 1, 6 5, next, 11 2, 12 5, 7 4, 13 5")).contains("nobody has told")
+  expect not rent(house_after("5 1, 6 5, next, 11 2, 13 5, 7 5, 14 5")).contains("nobody has told")
   expect not wedding(house_after("2 1, 5 3, 6 2, 7 2")).contains("had no encouragement")
-  expect not wedding(house_after("2 1, 6 2, next, next, 13 5, 17 2, 1 4, 18 2"))
+  expect not wedding(house_after("2 1, 6 2, next, next, 14 5, 18 2, 1 4, 19 2"))
     .contains("not been told")
 }
 

@@ -13,10 +13,10 @@ test "doing nothing wins nothing" { expect won(house_after("next, next, next")).
 test "an honest lift settles every question, and wins nothing" {
   var house = House.new()
   while not house.is_over() {
-    // The notices are settled first, or they'd take whatever came.
+    // The postscripts and then the notices are settled first, or they'd take other replies.
     today = Question.all
-      .filter(question => question.day == house.day)
-      .sorted_by(question => question.form != :what_words)
+      .filter(question => house.mind(question.asker).open.has(question))
+      .sorted_by(question => (not question.is_postscript(), question.form != :what_words))
     for question in today {
       id = house.notes.find_where(note => note.wording == :question(question)) else panic("asked")
       _ = house.deliver(id, question.meant_for)
@@ -26,7 +26,7 @@ test "an honest lift settles every question, and wins nothing" {
     house.next_day()
   }
 
-  expect house.agreements.size == 15 and cross_purposes(house) == 0
+  expect house.agreements.size == 20 and cross_purposes(house) == 0
   expect won(house).is_empty()
 }
 
@@ -59,24 +59,24 @@ test "all five can be won in one week" { expect lost_after(perfect_week).is_empt
 test "one slip loses one wager" {
   // The Major is refused, or is given another hour.
   expect lost_after(perfect_week.replace("5 3,", "5 4,")) == [:wedding]
-  expect lost_after(perfect_week.replace("21 4,", "21 5,")) == [:wedding]
+  expect lost_after(perfect_week.replace("24 4,", "24 5,")) == [:wedding]
 
   // Mr Tibb is refused, or is given another number.
   expect lost_after(perfect_week.replace("2 1, 5 3", "2 4, 5 3")) == [:rent]
   expect lost_after(perfect_week.replace("11 3,", "11 2,")) == [:rent]
 
-  expect lost_after(perfect_week.replace("22 2,", "22 1,")) == [:cat]
+  expect lost_after(perfect_week.replace("25 2,", "25 1,")) == [:cat]
 
   // The stocking isn't washed, or the Major kneels under the bed where the pudding is.
   expect lost_after(perfect_week.replace("14 1,", "14 5,")) == [:pudding]
-  expect lost_after(perfect_week.replace(" 3 2,", " 3 5,").replace("22 2,", "22 5,")) == [:pudding]
+  expect lost_after(perfect_week.replace(" 3 2,", " 3 5,").replace("25 2,", "25 5,")) == [:pudding]
 
   // Miss Finch is told "On the roof", and then "Over my dead body".
-  expect lost_after("{perfect_week}, 23 2, 27 3") == [:cat, :farce]
+  expect lost_after("{perfect_week}, 26 2, 30 3") == [:cat, :farce]
 }
 
 test "the farce needs eight agreements at cross purposes" {
-  seven = house_after("1 2, 6 4, 2 1, 5 3, 7 5, 8 2, 3 2, 4 3, next, 10 1, 13 3, 11 3, 16 5, 9 2")
+  seven = house_after("1 2, 6 4, 2 1, 5 3, 7 5, 8 2, 3 2, 4 3, next, 10 1, 13 3, 11 3, 19 5, 9 2")
   expect cross_purposes(seven) == 7 and not Wager.farce.is_won(seven)
   var eight = copy seven
   eight.next_day()
@@ -85,22 +85,22 @@ test "the farce needs eight agreements at cross purposes" {
 }
 
 test "the Major can't kneel over his own dead body, so a pudding there is safe" {
-  house = house_after("1 2, 6 4, 5 2, 2 1, next, 7 2, 8 4, 11 2, next, 14 4")
+  house = house_after("1 2, 6 4, 5 2, 2 1, next, 7 2, 8 4, 11 2, next, 15 4")
   expect shared_reply(house, :kneel, :cool) == :dead_body
   expect not major_kneels_at(house, :cool) and Wager.pudding.is_won(house)
 }
 
 test "'As soon as it stops wobbling' and 'When the floor is dry' are each a yes of some sort" {
-  rent = house_after("1 4, 6 5, 4 2, next, 7 1, 8 2, 13 5")
+  rent = house_after("1 4, 6 5, 4 2, next, 7 1, 8 2, 14 5")
   expect reply_to(rent, :in_kind) == :wobbling
   expect won(rent) == [:rent] and cross_purposes(rent) == 3
 
-  wedding = house_after("1 2, 6 1, next, next, 12 1, 13 1, 14 2, 18 2, 17 2")
+  wedding = house_after("1 2, 6 1, next, next, 13 1, 14 1, 15 2, 19 2, 18 2")
   expect reply_to(wedding, :hand) == :floor_dry and won(wedding) == [:wedding]
 }
 
 test "'Not while Mother is alive' names no time, even if both were told it" {
-  house = house_after("2 5, 6 1, 5 3, 7 2, next, next, 11 5, 18 2")
+  house = house_after("2 5, 6 1, 5 3, 7 2, next, next, 11 5, 20 2")
   expect reply_to(house, :hand) == :yes and shared_reply(house, :call, :rent_day) == :mother
   expect won(house).is_empty() and cross_purposes(house) == 3
 }
