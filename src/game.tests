@@ -205,3 +205,64 @@ test "a postscript can be painted on a notice, puzzle its writer, and be contrad
   expect last_response(["5 1", "6 5", "next", "12 2", "13 5", "1 5", "14 5"])
     .contains("an answer to 'When would you like it read aloud?' and it was 'Eleven.'")
 }
+
+// What's announced as the last of these moves begins an evening.
+fn announcement(moves: Str) -> Text {
+  last_response(moves.split(',').list()).cut_text(" The floors, and").0
+}
+
+test "the evening counts its notes, and says who has slept on what" {
+  all_answered = "1 5, 6 1, 2 3, 7 2, 3 2, 8 3, 4 5, 9 4, 5 1, 10 5, next"
+  expect announcement(all_answered)
+    == "TUESDAY EVENING. Up goes the blancmange, and down come ten notes. Postscripts tonight: "
+      + `Mrs Pruett has slept on "Thursday." `
+      + `Major Blount has slept on "Yes, and the sooner the better." `
+      + `Miss Finch has slept on "On the roof." `
+      + `M. Aubin has slept on "As many as will fit in the bath." `
+      + `Mr Tibb has slept on "Only if it is washed."`
+  expect last_response(all_answered.split(',').list()).ends_with(
+    `15 "How many sheets would satisfy you?" (Mr Tibb, for Mrs Pruett) `
+      + `16 "Where will you leave the money?" (Mrs Pruett, for Mr Tibb) `
+      + `17 "How many children would you like?" (Major Blount, for Mrs Pruett) `
+      + `18 "When could you come out with me?" (Miss Finch, for Major Blount) `
+      + `19 "Where can one hide the shells?" (M. Aubin, for Mr Tibb) `
+      + `20 "When would you like it read aloud?" (Mr Tibb, for Mrs Pruett)`
+  )
+  expect announcement("{all_answered}, next")
+    == "WEDNESDAY EVENING. Up goes the prune mould, and down come five notes."
+}
+
+test "a lodger who is answered on Tuesday sends a postscript on Wednesday" {
+  monday = "2 5, 6 1, 5 4, 7 2, 3 1, 8 3, 4 1, 9 4"
+  expect announcement("{monday}, next")
+    == "TUESDAY EVENING. Up goes the blancmange, and down come nine notes. Postscripts tonight: "
+      + `Mrs Pruett has slept on "Not while Mother is alive." `
+      + `Major Blount has slept on "Certainly not." `
+      + `Miss Finch has slept on "In the airing cupboard." M. Aubin has slept on "Just the one."`
+  expect announcement("{monday}, next, 13 2, 19 5, next")
+    == "WEDNESDAY EVENING. Up goes the prune mould, and down come six notes. Postscripts tonight: "
+      + `Mr Tibb has slept on "Over my dead body."`
+  expect last_response("{monday}, next, 13 2, 19 5, next".split(',').list())
+    .ends_with(`25 "Where am I to sleep?" (Mr Tibb, for Mrs Pruett)`)
+}
+
+test "a lodger sleeps on the answer that they believe now, and not on a canceled one" {
+  expect announcement("2 3, 6 2, 1 4, 7 2, next").ends_with("down come five notes.")
+  expect announcement("2 3, 6 2, 1 4, 7 2, next, 8 4, 14 2, next").ends_with(
+    `six notes. Postscripts tonight: Major Blount has slept on "As soon as it stops wobbling."`
+  )
+  expect announcement("2 5, 6 1, next, 1 5, 13 1, 14 5, 15 1, next")
+    .ends_with(`six notes. Postscripts tonight: Mrs Pruett has slept on "Thursday."`)
+}
+
+test "a fresh week forgets the last one's postscripts" {
+  expect announcement("2 4, 6 2, next, 12 5, 13 2, next, again, next") == announcement("next")
+  expect announcement("2 4, 6 2, next, again, 2 4, 6 2, next") == announcement("2 4, 6 2, next")
+}
+
+test "the help explains postscripts" {
+  expect last_response(["help"]).contains(
+    "gives the game away. A lodger who has an answer to Monday's question sleeps on it, and sends a "
+      + "postscript the next evening. What it asks depends on what they were told. You can type:"
+  )
+}

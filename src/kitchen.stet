@@ -3,6 +3,7 @@ import ./cast { Lodger }
 import ./house { Agreement, House, NoteId }
 import ./mind { Reaction }
 import ./page { Page }
+import ./postscripts
 import ./voice
 import ./wagers { Wager }
 
@@ -44,17 +45,41 @@ pub fn show_help(edit page: Page) {
       + "take it to whoever wrote that. And a second, different answer to a settled question "
       + "reopens it, but gives the game away."
   )
+  page.say(
+    "A lodger who has an answer to Monday's question sleeps on it, and sends a postscript the next "
+      + "evening. What it asks depends on what they were told."
+  )
   page.say("You can type:")
   for (command, effect) in commands { page.item("  {command.pad_end(13)}", effect) }
 }
 
+// This is for the start of an evening, while the lodgers still believe what they slept on.
 pub fn show_evening(edit page: Page, house: House) {
+  writers = Lodger.all.filter(lodger => postscripts.has_sent_one(house.mind(lodger), house.day))
   page.say(
     "{house.day.title.upper_ascii()} EVENING. Up goes the {house.day.dessert}, and down "
-      + "come five notes."
+      + "come {note_count(writers.size)} notes."
   )
+
+  if not writers.is_empty() { page.say("Postscripts tonight:") }
+  for writer in writers {
+    if postscripts.slept_on(house.mind(writer)) is some(answer) {
+      page.item("  ", "{writer.title} has slept on \"{answer.words}\"")
+    }
+  }
+
   show_floors(edit page, house)
   show_lift(edit page, house)
+}
+
+table note_count(postscript_count: Int) -> Str {
+  0    => "five"
+  1    => "six"
+  2    => "seven"
+  3    => "eight"
+  4    => "nine"
+  5    => "ten"
+  else => panic("there are only five lodgers")
 }
 
 pub fn show_floors(edit page: Page, house: House) {

@@ -1,6 +1,6 @@
 // What a lodger asks next, having slept on an answer. These take one mind, and not the house, so
 // that what other floors know can make no difference.
-import ./cast { Lodger }
+import ./cast { Day, Lodger }
 import ./mind { Answer, Mind, records_asking }
 import ./wording { Phrase, Question }
 
@@ -13,6 +13,10 @@ pub fn unsent(mind: Mind) -> Question? {
 
   question = postscript(mind.lodger, try slept_on(mind))
   if mind.has_asked(question) { none } else { question }
+}
+
+pub fn has_sent_one(mind: Mind, day: Day) -> Bool {
+  mind.diary.any(entry => entry is :asked(question, on) and on == day and question.is_postscript())
 }
 
 // The answer that decides the lodger's postscript.

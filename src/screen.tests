@@ -85,6 +85,23 @@ fn standing(house: House) -> Text {
   "{text} Agreements at cross purposes: {crossed}. Found out by: {names}."
 }
 
+// This goes by the notes that came down and by the agreements, and doesn't read the diaries.
+fn evening(house: House, arrivals: [Note]) -> Text {
+  count = ["five", "six", "seven", "eight", "nine", "ten"][arrivals.size - 5]
+  var text = "{house.day.title.upper_ascii()} EVENING. Up goes the {house.day.dessert}, and down "
+    + "come {count} notes."
+  if arrivals.size > 5 { text.add(" Postscripts tonight:") }
+  for postscript in arrivals[5..] {
+    slept_on = house.agreements.first_where(agreement => {
+      agreement.question.asker == postscript.writer and agreement.question.day == :monday
+    }) else panic("a postscript follows an answer")
+
+    text.add(" {postscript.writer.title} has slept on {quoted(slept_on.note)}")
+  }
+
+  text
+}
+
 // Every page has to fit the screen, whatever it says.
 fn shown(edit game: Game, line: Str) -> Text {
   page = game.respond(line)
@@ -111,17 +128,18 @@ test "what the player is shown is how the house stands, after every move" {
 }
 
 test "each move is reported as it happened" {
-  for seed in 0..200 {
+  for seed in 0..300 {
     var game = Game.new(), house = House.new()
-    for move in playing.week(seed) {
+    for move in if seed < 200 { playing.week(seed) } else { playing.meddling_week(seed) } {
       report = shown(edit game, typed(move))
       :deliver(id, reader) = move else {
+        earlier = house.notes.size
         house.next_day()
         expect report.starts_with(house.day.title.upper_ascii())
         if house.is_over() {
           expect report.contains("{standing(house)} You have won")
         } else {
-          expect report.ends_with("{floors(house)} {lift(house)}")
+          expect report == "{evening(house, house.notes[earlier..])} {floors(house)} {lift(house)}"
         }
 
         continue
