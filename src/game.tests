@@ -266,3 +266,41 @@ test "the help explains postscripts" {
       + "postscript the next evening. What it asks depends on what they were told. You can type:"
   )
 }
+
+test "a Major who is accepted at the second time of asking sleeps on that yes" {
+  expect announcement("2 4, 6 2, next, 12 1, 13 2, next")
+    .ends_with(`six notes. Postscripts tonight: Major Blount has slept on "Only if it is washed."`)
+  expect announcement("2 4, 6 2, next, 12 5, 13 2, next").ends_with("down come five notes.")
+  expect last_response("2 4, 6 2, next, 12 1, 13 2, next, 19 5, 20 2, read 2".split(',').list())
+    == "FLOOR 2, ACCORDING TO MAJOR BLOUNT "
+      + `Monday. I wrote to Mrs Pruett: "May I have your hand?" `
+      + `To my "May I have your hand?" Mrs Pruett replied: "Certainly not." Repulsed with losses. `
+      + "I have put the ring back on the curtain. "
+      + `Tuesday. I wrote to Miss Finch: "Where is the best place to kneel?" `
+      + `Tuesday. I wrote to Mrs Pruett: "Would you reconsider my suit?" `
+      + `To my "Would you reconsider my suit?" Mrs Pruett replied: "Only if it is washed." `
+      + "So it was only the suit! I have had it boiled, with the medals on. "
+      + `Wednesday. I wrote to Mrs Pruett: "When may I call upon you?" `
+      + `Wednesday. I wrote to Mrs Pruett: "How many children would you like?" `
+      + `To my "How many children would you like?" Mrs Pruett replied: "As many as will fit in the `
+      + `bath." A regiment! I have measured the bath, and shall drill them in it by fours. `
+      + "Nothing further to report. Communications excellent throughout."
+}
+
+test "the Major's postscripts are read and acted on in the owner's words" {
+  overheard: List<(Str, Str)> = [
+    ("12 1", "Somebody wants me to take another look at his suit. I can smell it from here."),
+    ("9 3, 12 3", "A gentleman wishes his suit looked over. I do so like to be asked to darn."),
+    ("12 5", "My tailor has altered it again. But she chose the cloth, and she visits."),
+    ("9 3, 12 3, 13 2", "Carried at the second assault! I have ordered a larger carnation."),
+    ("12 5, 13 2", "The old lady holds the pass. I have sent her a brochure about the Matterhorn."),
+    (
+      "12 1, 13 2, next, 19 5",
+      "The parish is giving them away. I could teach them to admire me, in batches.",
+    ),
+  ]
+
+  for (moves, words) in overheard {
+    expect last_response("2 4, 6 2, next, {moves}".split(',').list()).contains(words)
+  }
+}

@@ -75,7 +75,8 @@ fn Model.postscript(self, lodger: Lodger) -> Text? {
   match lodger {
     :pruett if answer == "Not while Mother is alive." => "How many doctors are attending her?"
     :pruett => "Where will you leave the money?"
-    :blount if is_yes(answer) => "How many children would you like?"
+    :blount if is_yes(answer) or is_yes(@belief("Would you reconsider my suit?") else "") =>
+      "How many children would you like?"
     :blount => "Would you reconsider my suit?"
     :finch if answer.contains("roof") or answer.contains("vicarage") =>
       "When could you come out with me?"

@@ -29,6 +29,7 @@ pub fn Schemer.new(seed: Int) -> Schemer {
   time = [Phrase.floor_dry, :eleven, :midnight, :wobbling, :thursday][rng.below(5)]
   aims: List<(Question, Phrase)> = [
     (:hand, yeses[rng.below(yeses.size)]),
+    (:appeal, yeses[rng.below(yeses.size)]),
     (:in_kind, yeses[rng.below(yeses.size)]),
     (:eggs, :eleven),
     (:stocking, :washed),
@@ -139,6 +140,9 @@ pub fn house_after_week(seed: Int) -> House {
 pub const perfect_week = "1 2, 6 4, 2 1, 5 3, 7 5, 8 2, 3 2, 4 3, next, "
   + "14 1, 19 4, 10 1, 13 3, 11 3, 20 5, 12 5, 21 2, next, "
   + "15 1, 23 4, 24 4, 27 1, 28 2, 25 2, 29 3, 9 4"
+
+// The Major is refused, is accepted at the second time of asking, and is to call on rent day.
+pub const second_chance = "2 4, 6 2, 1 5, 7 1, next, 10 3, 14 3, 15 2, next, 17 5, 22 2"
 
 pub fn house_after(moves: Str) -> House {
   var house = House.new()

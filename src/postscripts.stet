@@ -19,8 +19,12 @@ pub fn has_sent_one(mind: Mind, day: Day) -> Bool {
   mind.diary.any(entry => entry is :asked(question, on) and on == day and question.is_postscript())
 }
 
-// The answer that decides the lodger's postscript.
-pub fn slept_on(mind: Mind) -> Phrase? { mind.reply_to(monday_question(mind.lodger)) }
+// The answer that decides the lodger's postscript. It's Monday's, unless they're the Major and have
+// been accepted at the second time of asking.
+pub fn slept_on(mind: Mind) -> Phrase? {
+  first = try mind.reply_to(monday_question(mind.lodger))
+  if mind.reply_to(:appeal) is some(second) and second.is_some_yes() { second } else { first }
+}
 
 table monday_question(lodger: Lodger) -> Question {
   :pruett => :rent_day
@@ -43,7 +47,7 @@ fn postscript(lodger: Lodger, belief: Phrase) -> Question {
 // Whether a lodger with these beliefs has cause to send this postscript.
 pub spec fn is_called_for(question: Question, beliefs: [Answer]) -> Bool {
   mother = believes(beliefs, :rent_day, :mother)
-  accepted = believes_yes(beliefs, :hand)
+  accepted = believes_yes(beliefs, :hand) or believes_yes(beliefs, :appeal)
   far_off = believes(beliefs, :gladstone, :roof) or believes(beliefs, :gladstone, :vicarage)
   many_eggs = believes(beliefs, :eggs, :eleven) or believes(beliefs, :eggs, :bath)
   match question {

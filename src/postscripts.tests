@@ -43,3 +43,18 @@ test "a postscript isn't sent twice, but a changed belief can call for the other
   for phrase in [Phrase.mother, :mother] { _ = pruett.receive(:reply(phrase)) }
   expect unsent(pruett) == :doctors
 }
+
+test "the Major sleeps on a second answer only if it's a yes of some sort" {
+  refusal = each(Phrase.no, Phrase.dead_body, Phrase.mother)
+  second = each(Phrase.all.filter(phrase => wording.suits(phrase, :whether)))
+  var major = told(:blount, [refusal])
+  major.ask(:appeal, :tuesday)
+  _ = major.receive(:reply(second))
+  expect major.reply_to(:hand) == refusal
+
+  if second is :no | :dead_body | :mother {
+    expect slept_on(major) == refusal and unsent(major) is none
+  } else {
+    expect slept_on(major) == second and unsent(major) == :children
+  }
+}

@@ -92,8 +92,10 @@ fn evening(house: House, arrivals: [Note]) -> Text {
     + "come {count} notes."
   if arrivals.size > 5 { text.add(" Postscripts tonight:") }
   for postscript in arrivals[5..] {
-    slept_on = house.agreements.first_where(agreement => {
-      agreement.question.asker == postscript.writer and agreement.question.day == :monday
+    // On Wednesday, a Major who has asked twice can only have news if the second answer was yes.
+    slept_on = house.agreements.last_where(agreement => {
+      agreement.question.asker == postscript.writer
+        and (agreement.question.day == :monday or agreement.question == :appeal)
     }) else panic("a postscript follows an answer")
 
     text.add(" {postscript.writer.title} has slept on {quoted(slept_on.note)}")

@@ -29,7 +29,7 @@ fn has_yes(house: House, question: Question) -> Bool {
 // new ones mean, without looking at how she judges.
 fn is_met(demand: Str, house: House) -> Bool {
   match demand {
-    "He needs a yes of some sort" => has_yes(house, :hand)
+    "He needs a yes of some sort" => has_yes(house, :hand) or has_yes(house, :appeal)
     "must call at the very time when Mrs Pruett expects her rent" =>
       is_same(house, :call, :rent_day) and not told(house, :call).starts_with("not while")
     "Miss Finch must look wherever M. Aubin leaves his kipper pudding" =>
@@ -88,6 +88,7 @@ test "Cook ticks a wager just when all that its printed terms demand is met" {
   // None of the 400 weeks has both Mrs Pruett and an accepted Major waiting on Mother.
   var houses = List.filled_by(400, seed => playing.house_after_week(seed))
   houses.push(playing.house_after("2 5, 6 1, 5 3, 7 2, next, next, 11 5, 20 2"))
+  houses.push(playing.house_after(playing.second_chance))
 
   var deciding = Set<Text>()
   for house in houses {

@@ -79,7 +79,7 @@ fn rent(house: House) -> Text {
 }
 
 fn wedding(house: House) -> Text {
-  if not is_encouraged(house, :hand) {
+  if not wagers.is_major_accepted(house) {
     return "The Major, who has no yes to rely on, passes Mrs Pruett on the stairs and remarks "
       + "that it looks like rain. It is the finest speech of his life, and she fetches in the mats."
   }

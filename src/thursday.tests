@@ -23,6 +23,12 @@ test "a perfect week has every happy ending" {
   expect story(house).contains("You have won 5 of Cook's 5 wagers.")
 }
 
+test "a Major who is accepted at the second time of asking is accepted on Thursday" {
+  expect wedding(house_after(playing.second_chance)).contains("banns")
+  expect wedding(house_after("2 4, 6 2, next, 12 1, 13 2")).contains("has been accepted")
+  expect wedding(house_after("2 4, 6 2, next, 12 5, 13 2")).contains("no yes to rely on")
+}
+
 test "two lodgers who are sent to one place meet there" {
   expect story(house_after("3 5, 6 3, next, 8 5, 13 2")).contains("gives only his name and rank")
   expect story(house_after("next, 7 5, 11 2, next, 15 5, 17 4")).contains("medal to trousers")
@@ -106,7 +112,7 @@ fn rent_ending(house: House) -> Ending {
 }
 
 fn wedding_ending(house: House) -> Ending {
-  if not is_yes(told(house, :hand)) { return :rain }
+  if not is_yes(told(house, :hand)) and not is_yes(told(house, :appeal)) { return :rain }
   if told(house, :call) == "" { return :left_waiting }
   if told(house, :call).contains("Mother") { return :besieging }
   if is_same(house, :call, :rent_day) { :married } else { :turned_away }

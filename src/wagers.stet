@@ -31,7 +31,7 @@ pub fn Wager.terms(self) -> Text {
 pub fn Wager.is_won(self, house: House) -> Bool {
   // Cook judges by her own terms, and by the same agreements that the player is shown.
   claim result == match self {
-    :wedding => has_some_yes(house, :hand)
+    :wedding => (has_some_yes(house, :hand) or has_some_yes(house, :appeal))
       and have_same_reply(house, :call, :rent_day)
       and not is_agreed(house, :call, :mother)
     :cat => have_same_reply(house, :gladstone, :cool)
@@ -44,7 +44,7 @@ pub fn Wager.is_won(self, house: House) -> Bool {
   }
 
   match self {
-    :wedding => is_encouraged(house, :hand)
+    :wedding => is_major_accepted(house)
       and shared_reply(house, :call, :rent_day) is some(reply)
       and names_a_time(reply)
     :cat => shared_reply(house, :gladstone, :cool) is not none
@@ -93,6 +93,10 @@ pub fn shared_reply(house: House, first: Question, second: Question) -> Phrase? 
 
 pub fn is_encouraged(house: House, question: Question) -> Bool {
   reply_to(house, question) is some(reply) and reply.is_some_yes()
+}
+
+pub fn is_major_accepted(house: House) -> Bool {
+  is_encouraged(house, :hand) or is_encouraged(house, :appeal)
 }
 
 // "Not while Mother is alive" answers when, but nobody could keep it as an appointment.

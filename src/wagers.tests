@@ -1,5 +1,5 @@
 import random
-import ./playing { house_after, house_after_week, perfect_week }
+import ./playing { house_after, house_after_week, perfect_week, second_chance }
 
 fn won(house: House) -> List<Wager> { Wager.all.filter(wager => wager.is_won(house)) }
 
@@ -103,6 +103,22 @@ test "'Not while Mother is alive' names no time, even if both were told it" {
   house = house_after("2 5, 6 1, 5 3, 7 2, next, next, 11 5, 20 2")
   expect reply_to(house, :hand) == :yes and shared_reply(house, :call, :rent_day) == :mother
   expect won(house).is_empty() and cross_purposes(house) == 3
+}
+
+test "a refused Major can be married at the second time of asking" {
+  house = house_after(second_chance)
+  expect reply_to(house, :hand) == :no and reply_to(house, :appeal) == :yes
+  expect won(house) == [:wedding] and cross_purposes(house) == 1
+}
+
+test "a second refusal, or a second yes that's been canceled, wins no wedding" {
+  refused = house_after("2 4, 6 2, 1 5, 7 1, next, 14 4, 15 2, next, 17 5, 21 2")
+  expect reply_to(refused, :appeal) == :no and shared_reply(refused, :call, :rent_day) == :thursday
+  expect won(refused).is_empty()
+
+  canceled = house_after("{second_chance}, 16 1, 5 1, 23 2")
+  expect reply_to(canceled, :appeal) is none and reply_to(canceled, :hand) == :no
+  expect won(canceled).is_empty()
 }
 
 expect Phrase.all.filter(names_a_time) == [:floor_dry, :eleven, :midnight, :wobbling, :thursday]
