@@ -177,7 +177,7 @@ test "a bare 'Thursday' doesn't answer whether" {
 
 test "a question on its own poster counts towards the fifth wager, and Cook's terms say so" {
   expect last_response(["next", "8 3", "wagers"]).ends_with(
-    "[ ] Have 8 agreements at cross purposes, each on a note that wasn't written in answer to that "
+    "[ ] Have 12 agreements at cross purposes, each on a note that wasn't written in answer to that "
       + "question, and let nobody find out. Agreements at cross purposes: 1. Found out by: nobody."
   )
 }

@@ -55,7 +55,25 @@ pub fn Schemer.move(edit self, house: House) -> Move {
     }
   }
 
+  if helpful.is_empty() and house.day == :wednesday { helpful = mopping_up(house) }
   @rng.choice(helpful) else :next_day
+}
+
+// The fifth wager needs postscripts answered too, and any reply will do for those.
+fn mopping_up(house: House) -> List<Move> {
+  var moves = List<Move>()
+  for id in house.in_lift() {
+    for reader in Lodger.all {
+      var mind = copy house.mind(reader)
+      reaction = mind.receive(house.notes[id].wording)
+      if reaction is :replied(_, _)
+          or (reaction is :fitted(question) and question.is_postscript()) {
+        moves.push(:deliver(id, reader))
+      }
+    }
+  }
+
+  moves
 }
 
 fn Schemer.would_help(self, house: House, id: NoteId, reader: Lodger) -> Bool {
@@ -139,7 +157,7 @@ pub fn house_after_week(seed: Int) -> House {
 // A week that wins every wager, as "note floor" or "next", up to Wednesday night.
 pub const perfect_week = "1 2, 6 4, 2 1, 5 3, 7 5, 8 2, 3 2, 4 3, next, "
   + "14 1, 19 4, 10 1, 13 3, 11 3, 20 5, 12 5, 21 2, next, "
-  + "15 1, 23 4, 24 4, 27 1, 28 2, 25 2, 29 3, 9 4"
+  + "15 1, 23 4, 24 4, 27 1, 28 2, 25 2, 29 3, 9 4, 22 5, 30 3"
 
 // The Major is refused, is accepted at the second time of asking, and is to call on rent day.
 pub const second_chance = "2 4, 6 2, 1 5, 7 1, next, 10 3, 14 3, 15 2, next, 17 5, 22 2"

@@ -4,7 +4,7 @@ import ./cast { Lodger }
 import ./house { House, belief_is_agreement }
 import ./wording { Phrase, Question }
 
-const cross_purposes_needed = 8
+const cross_purposes_needed = 12
 
 pub type Wager = wedding | cat | rent | pudding | farce
 
@@ -39,7 +39,7 @@ pub fn Wager.is_won(self, house: House) -> Bool {
     :pudding => is_agreed(house, :eggs, :eleven)
       and is_agreed(house, :stocking, :washed)
       and (is_agreed(house, :kneel, :dead_body) or not have_same_reply(house, :kneel, :cool))
-    :farce => house.agreements.count(each => each.note.written_for != each.question) >= 8
+    :farce => house.agreements.count(each => each.note.written_for != each.question) >= 12
       and every lodger: Lodger { not house.mind(lodger).knows_of_mix_up() }
   }
 

@@ -72,16 +72,16 @@ test "one slip loses one wager" {
   expect lost_after(perfect_week.replace(" 3 2,", " 3 5,").replace("25 2,", "25 5,")) == [:pudding]
 
   // Miss Finch is told "On the roof", and then "Over my dead body".
-  expect lost_after("{perfect_week}, 26 2, 30 3") == [:cat, :farce]
+  expect lost_after("{perfect_week}, 26 2, 31 3") == [:cat, :farce]
 }
 
-test "the farce needs eight agreements at cross purposes" {
-  seven = house_after("1 2, 6 4, 2 1, 5 3, 7 5, 8 2, 3 2, 4 3, next, 10 1, 13 3, 11 3, 19 5, 9 2")
-  expect cross_purposes(seven) == 7 and not Wager.farce.is_won(seven)
-  var eight = copy seven
-  eight.next_day()
-  _ = eight.deliver(14, :pruett)
-  expect Wager.farce.is_won(eight)
+test "the farce needs twelve agreements at cross purposes, and a postscript's counts" {
+  moves = perfect_week.trim_suffix(", 30 3")
+  eleven = house_after(moves)
+  expect cross_purposes(eleven) == 11 and not Wager.farce.is_won(eleven)
+  twelve = house_after("{moves}, 30 5")
+  expect reply_to(twelve, :recital) == :thursday
+  expect cross_purposes(twelve) == 12 and Wager.farce.is_won(twelve)
 }
 
 test "the Major can't kneel over his own dead body, so a pudding there is safe" {

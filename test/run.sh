@@ -10,7 +10,7 @@ grep -qF 'That settles "May I have your hand?"' out
 tr , '\n' <<'MOVES' | "$PROGRAM" > out
 1 2, 6 4, 2 1, 5 3, 7 5, 8 2, 3 2, 4 3, next
 14 1, 19 4, 10 1, 13 3, 11 3, 20 5, 12 5, 21 2, next
-15 1, 23 4, 24 4, 27 1, 28 2, 25 2, 29 3, 9 4, next
+15 1, 23 4, 24 4, 27 1, 28 2, 25 2, 29 3, 9 4, 22 5, 30 3, next
 read 1, read 2, read 3, read 4, read 5, agreements, notes
 MOVES
 grep -qF "You have won 5 of Cook's 5 wagers." out
