@@ -3,13 +3,20 @@
 // answers, so the scenes say what a lodger doesn't know, and not what they weren't told.
 import ./house { House }
 import ./page { Page }
+import ./sequels
 import ./wagers { Wager, is_encouraged, major_kneels_at, names_a_time, reply_to, shared_reply }
-import ./wording { Phrase }
+import ./wording { Phrase, Question }
 
 pub fn show_thursday(edit page: Page, house: House) {
   page.say("THURSDAY. The lift is stopped for oiling, and everything comes due.")
   for scene in [cat(house), pudding(house), rent(house), wedding(house), notices(house)] {
     if not scene.is_empty() { page.say(scene) }
+  }
+
+  for question in Question.all {
+    if question.is_postscript() and reply_to(house, question) is some(answer) {
+      page.say(sequels.sequel(question, answer))
+    }
   }
 
   page.say(dinner(house))

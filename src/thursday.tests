@@ -1,6 +1,5 @@
 import ./cast { Lodger }
 import ./playing { house_after, house_after_week, perfect_week, unwrapped }
-import ./wording { Question }
 
 fn story(house: House) -> Text {
   var page = Page.new()
@@ -171,6 +170,41 @@ test "the story of any week has the endings that its agreements and wagers call 
   }
 
   expect seen.size == Ending.all.size
+}
+
+test "each postscript whose answer stands has its sequel just before dinner, and no other does" {
+  every_sequel = Question.all.filter(question => question.is_postscript()).flat_map(question => {
+    Phrase.all
+      .filter(phrase => wording.suits(phrase, question.form))
+      .map(phrase => sequels.sequel(question, phrase))
+  })
+
+  var seen = Set<Text>()
+  for seed in 0..600 {
+    var house = House.new()
+    for move in if seed < 400 { playing.week(seed) } else { playing.meddling_week(seed) } {
+      playing.play(edit house, move)
+    }
+
+    due = Question.all
+      .filter(question => question.is_postscript() and told(house, question) != "")
+      .map(question => sequels.sequel(question, given(house, question)))
+    text = story(house)
+    expect every_sequel.filter(sequel => text.contains(sequel)) == due
+    expect text.contains("{due.join(" ")} At dinner,")
+    expect Ending.all.filter(ending => text.contains(ending.words)) == endings(house)
+    seen.extend(due)
+  }
+
+  expect seen.size == every_sequel.size
+}
+
+test "a sequel outlasts Monday's answer, but not its own" {
+  answered = "5 1, 6 5, next, 12 2, 13 5"
+  monday_canceled = house_after("{answered}, 2 4, 14 5")
+  expect told(monday_canceled, :in_kind) == ""
+  expect story(monday_canceled).contains("At eleven Mr Tibb recites")
+  expect not story(house_after("{answered}, 1 5, 14 5")).contains("recites")
 }
 
 test "Cook pays for the wagers that were won, and has an opinion to match" {
