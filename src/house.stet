@@ -117,11 +117,12 @@ spec fn agreed_by(agreements: [Agreement], lodger: Lodger) -> [Answer] {
 pub type Refusal = no_such_note | already_delivered(Lodger) | week_is_over
 
 pub fn House.new() -> House {
-  claim result.day == :monday and result.notes == notes_asking(Question.all, :monday, result.minds)
+  claim result.day == :monday
+  claim result.notes == notes_asking(Question.all.filter(question => question.day == :monday))
 
   var minds = [Mind(:pruett), Mind(:blount), Mind(:finch), Mind(:aubin), Mind(:tibb)]
   var notes = List<Note>()
-  serve_dessert(:monday, edit minds, edit notes)
+  serve_dessert(:monday, tonights_questions(:monday, minds), edit minds, edit notes)
   House { day: :monday, notes, minds }
 }
 
@@ -241,53 +242,27 @@ pub fn House.next_day(edit self) {
   // All that happens overnight is that the new day's questions and postscripts are asked.
   claim every id, note in old @notes { @notes[id] == note }
   claim if succeeds {
-    @notes == old @notes + notes_asking(Question.all, @day, old @minds)
+    @notes == old @notes + notes_asking(questions_due(@day, old @minds))
   }
 
-  claim if succeeds { have_only_asked(old @minds, @minds, Question.all, @day) }
+  claim if succeeds {
+    have_only_asked(old @minds, @minds, questions_due(@day, old @minds), @day)
+  }
+
   claim @agreements == old @agreements
 
   @day = Day.all.get(Int(@day) + 1) else fail Refusal.week_is_over
-  serve_dessert(@day, edit @minds, edit @notes)
+  serve_dessert(@day, tonights_questions(@day, @minds), edit @minds, edit @notes)
 }
 
-// This takes the fields, and not the house, whose claims don't hold until the questions are asked.
-fn serve_dessert(day: Day, edit minds: [Mind; 5], edit notes: List<Note>) {
-  proved require every lodger: Lodger { minds[Int(lodger)].lodger == lodger }
-  proved require every question: Question {
-    if question.day == day { not is_asked(minds, question) }
-  }
-
-  claim notes == old notes + notes_asking(Question.all, day, old minds)
-  claim have_only_asked(old minds, minds, Question.all, day)
-
-  // These follow from the two above, in the terms of the house's claims.
+// The evening's five usual questions, and then its postscripts.
+fn tonights_questions(day: Day, minds: [Mind; 5]) -> List<Question> {
+  claim result == questions_due(day, minds)
   claim every question: Question {
-    is_asked(minds, question) == (is_asked(old minds, question) or is_due(question, day, old minds))
+    result.count_of(question) == if is_due(question, day, minds) { 1 } else { 0 }
   }
 
-  claim every question: Question {
-    times_sent(notes, question)
-      == times_sent(old notes, question) + if is_due(question, day, old minds) { 1 } else { 0 }
-  }
-
-  claim every question: Question {
-    if is_due(question, day, old minds) { has_written(notes, question.asker, :question(question)) }
-  }
-
-  claim every lodger: Lodger, wording: Wording {
-    copies_held(notes, lodger, wording) == copies_held(old notes, lodger, wording)
-      and times_read(minds[Int(lodger)], wording) == times_read((old minds)[Int(lodger)], wording)
-  }
-
-  for at, question in Question.all {
-    invariant notes == old notes + notes_asking(Question.all[..at], day, old minds)
-    invariant have_only_asked(old minds, minds, Question.all[..at], day)
-
-    if not asks_tonight(minds[Int(question.asker)], question, day) { continue }
-    minds[Int(question.asker)].ask(question, day)
-    notes.push(Note { wording: :question(question), writer: question.asker })
-  }
+  Question.all.filter(question => asks_tonight(minds[Int(question.asker)], question, day))
 }
 
 fn asks_tonight(asker: Mind, question: Question, day: Day) -> Bool {
@@ -303,14 +278,56 @@ spec fn is_due(question: Question, day: Day, minds: [Mind; 5]) -> Bool {
       and not is_asked(minds, question))
 }
 
-// A note in the lift for each of these questions that's due.
-spec fn notes_asking(questions: [Question], day: Day, minds: [Mind; 5]) -> [Note] {
-  questions
-    .filter(question => is_due(question, day, minds))
-    .map(question => Note { wording: :question(question), writer: question.asker })
+spec fn questions_due(day: Day, minds: [Mind; 5]) -> [Question] {
+  Question.all.filter(question => is_due(question, day, minds))
 }
 
-// Whether each lodger has asked their own of these questions that are due, and done nothing else.
+// This takes the fields, and not the house, whose claims don't hold until the questions are asked.
+fn serve_dessert(day: Day, questions: [Question], edit minds: [Mind; 5], edit notes: List<Note>) {
+  proved require every lodger: Lodger { minds[Int(lodger)].lodger == lodger }
+  proved require every question: Question {
+    questions.count_of(question) <= if is_asked(minds, question) { 0 } else { 1 }
+  }
+
+  claim notes == old notes + notes_asking(questions)
+  claim have_only_asked(old minds, minds, questions, day)
+
+  // These follow from the two above, in the terms of the house's claims.
+  claim every question: Question {
+    is_asked(minds, question) == (is_asked(old minds, question) or questions.has(question))
+  }
+
+  claim every question: Question {
+    times_sent(notes, question) == times_sent(old notes, question) + questions.count_of(question)
+  }
+
+  claim every question in questions { has_written(notes, question.asker, :question(question)) }
+  claim every lodger: Lodger, wording: Wording {
+    copies_held(notes, lodger, wording) == copies_held(old notes, lodger, wording)
+      and times_read(minds[Int(lodger)], wording) == times_read((old minds)[Int(lodger)], wording)
+  }
+
+  for at, question in questions {
+    invariant notes == old notes + notes_asking(questions[..at])
+    invariant have_only_asked(old minds, minds, questions[..at], day)
+    invariant every asked: Question {
+      is_asked(minds, asked) == (is_asked(old minds, asked) or questions[..at].has(asked))
+    }
+
+    prove questions[..at + 1].count_of(question) <= questions.count_of(question)
+    prove not questions[..at].has(question)
+    prove not is_asked(old minds, question)
+    minds[Int(question.asker)].ask(question, day)
+    notes.push(Note { wording: :question(question), writer: question.asker })
+  }
+}
+
+// A note in the lift for each of these questions.
+spec fn notes_asking(questions: [Question]) -> [Note] {
+  questions.map(question => Note { wording: :question(question), writer: question.asker })
+}
+
+// Whether each lodger has asked their own of these questions on the day, and done nothing else.
 spec fn have_only_asked(
   before: [Mind; 5],
   after: [Mind; 5],
@@ -318,7 +335,7 @@ spec fn have_only_asked(
   day: Day,
 ) -> Bool {
   every lodger: Lodger {
-    asked = questions.filter(question => is_due(question, day, before) and question.asker == lodger)
+    asked = questions.filter(question => question.asker == lodger)
     was = before[Int(lodger)]
     now = after[Int(lodger)]
     now.lodger == was.lodger
