@@ -309,11 +309,14 @@ fn serve_dessert(day: Day, questions: [Question], edit minds: [Mind; 5], edit no
 
   for at, question in questions {
     invariant notes == old notes + notes_asking(questions[..at])
+
+    // The minds keep step with the lift.
     invariant have_only_asked(old minds, minds, questions[..at], day)
     invariant every asked: Question {
       is_asked(minds, asked) == (is_asked(old minds, asked) or questions[..at].has(asked))
     }
 
+    // This question is new, since it's listed only once and hadn't been asked before tonight.
     prove questions[..at + 1].count_of(question) <= questions.count_of(question)
     prove not questions[..at].has(question)
     prove not is_asked(old minds, question)
