@@ -21,6 +21,15 @@ awk 'length > 78 { print "too wide: " $0; exit 1 }' out
 awk 'BEGIN { print "1 5"; for (n = 6; n < 20006; n++) print n, 3; print "read 3" }' | "$PROGRAM" > out
 [ "$(grep -c '^A note came:' out)" = 20000 ]
 
-# Nor has the length of a line.
+# A postscript still comes, and comes due, after that many notes.
+awk 'BEGIN {
+  print "3 2"; print "6 3"; print "1 5"
+  for (n = 7; n < 20007; n++) print n, 3
+  print "next"; print "20013 2"; print "20014 3"; print "next"; print "next"
+}' | "$PROGRAM" > out
+grep -qF '  Miss Finch has slept on "On the roof."' out
+grep -qF 'At eleven Miss Finch sets off round the square' out
+
+# The length of a line has no limit either.
 { head -c 10000000 /dev/zero | tr '\0' x; printf '\n1 5\n'; } | "$PROGRAM" > out
 grep -qF 'Back comes: "Thursday."' out
