@@ -48,6 +48,35 @@ A question that begins "May I", "Would you" or "Is it" asks whether. Any note at
 shall I...?" Otherwise a reply answers only what the table gives it, even where English might allow
 more. So a bare "Thursday" doesn't answer "May I have your hand?"
 
+## Postscripts
+A lodger who has an answer to Monday's question sleeps on it. As Tuesday and Wednesday begin, they
+send the postscript that their belief then calls for, unless they've sent it already. While Monday's
+question is open, they send none.
+
+| Lodger | Believes | Postscript | For |
+|-|-|-|-|
+| Mrs Pruett | "Not while Mother is alive" | How many doctors are attending her? | Mr Tibb |
+| | anything else | Where will you leave the money? | Mr Tibb |
+| Major Blount | a yes of some sort | How many children would you like? | Mrs Pruett |
+| | anything else | Would you reconsider my suit? | Mrs Pruett |
+| Miss Finch | the roof or the vicarage | When could you come out with me? | Major Blount |
+| | anything else | May I search your bedroom? | Major Blount |
+| M. Aubin | eleven or the bathful | Where can one hide the shells? | Mr Tibb |
+| | anything else | How many kippers would be too many? | Mrs Pruett |
+| Mr Tibb | a yes of some sort | When would you like it read aloud? | Mrs Pruett |
+| | anything else | Where am I to sleep? | Mrs Pruett |
+
+A yes of some sort is "Yes, and the sooner the better", "Only if it is washed", "When the floor is
+dry" or "As soon as it stops wobbling".
+
+A postscript is a question like any other, and arrives as its writer's latest. It can count towards
+the 12 agreements of Cook's fifth wager, and its answer is acted on when Thursday comes. It stays
+even if a conflict cancels Monday's answer, so a change of mind on Tuesday can bring the other one.
+
+The Major has a second chance. While he believes a yes of some sort to "Would you reconsider my
+suit?", he counts as accepted: for the wedding, on Thursday, and for Wednesday's postscript. Try
+`2 4`, `6 2`, `next`, `12 1`, `13 2` and `next`.
+
 ## What's proved
 These are about the state of the game. How that's put into words on the screen is only tested.
 
@@ -56,7 +85,10 @@ These are about the state of the game. How that's put into words on the screen i
   one place. A delivery moves that note from the lift to the chosen floor, where it stays, and moves
   no other.
 - Any note in the lift can be delivered until Thursday, and a refused delivery changes nothing.
-- `next` moves on one day, and all that happens is that the new day's questions are asked.
+- `next` moves on one day, and all that happens is that the new day's questions and postscripts are
+  asked.
+- A lodger sends a postscript just when Tuesday or Wednesday begins, their own beliefs call for it
+  as above, and they haven't sent it yet. No question is sent twice in a week.
 
 **Lodgers**
 - A lodger fits a note to the latest open question that it could answer, whenever there is one.
@@ -88,18 +120,22 @@ These are about the state of the game. How that's put into words on the screen i
 ## What's only tested
 The proofs take the first three of these as they find them.
 - Which words could grammatically answer which question. That's compared with a plain model for
-  every question and reply, and over 600 weeks, half of them random and half played to win.
+  every question and reply, and over 900 weeks: 300 random, 300 played to win, and 300 spent
+  changing people's minds. The model also checks the order of each evening's notes.
 - Which reply each lodger gives. It's only proved to suit the question.
 - Which command a line is taken for.
 - That the program passes each line to one game, and prints each response.
 - All that's printed. Over many weeks, the tests check the floors, the lift, the notes, the
-  agreements and the wagers after every move, that a version quotes just its own floor's notes and
-  voices its doubts only after a conflict, and that Thursday has the endings that are due.
-- That a lodger speaks of an answer as if it came from whoever they asked, and that Thursday doesn't
-  call an answered lodger unanswered. These two tests only look for telltale words.
+  agreements and the wagers after every move, that each evening says who has slept on what, that a
+  version quotes just its own floor's notes and voices its doubts only after a conflict, and that
+  Thursday has the endings that are due, and a scene for just the postscripts whose answers stand.
+- That a lodger speaks of an answer as if it came from whoever they asked, that Thursday doesn't
+  call an answered lodger unanswered, that nothing said of a postscript hints at a mix-up, and that
+  its scene keeps clear of what the others decide. These four tests only look for telltale words.
 - That Cook judges by the terms that she prints. A test reads all five off the screen, judges 400
   weeks by their words, and compares that with her ticks. It fails on words that it can't read.
 - That all five wagers can be won in one week, and that an honest lift wins none. That's tried with
   the notes delivered promptly, and in 300 random orders.
 
-That the rest of the lodgers' prose gives nothing away has only been read over.
+Beyond that, the prose has only been read over, to see that it gives nothing away and that
+Thursday's scenes agree with each other.
