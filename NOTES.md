@@ -1,7 +1,12 @@
 # Notes
 
 ## Open questions about the spec
-None.
+Should the bell bring a postscript down again? Its ticket has a lodger send "the latest of their open
+questions that isn't in the lift already", which could be a postscript. But rule 11 says that the
+same postscript is never sent twice in a week, and the ticket doesn't name that rule. So the rule
+stands, and the bell passes over postscripts. After `3 2`, `6 3`, `next` and `12 1`, `ring 3` says
+that Miss Finch has nothing to send again, though "When could you come out with me?" is open. To
+allow it, rule 11 needs an exception for the bell.
 
 ## Rules that must always hold
 1. A note's wording never changes.
@@ -12,11 +17,14 @@ None.
 5. Nobody learns of a mix-up without receiving conflicting information.
 6. A floor's version of the correspondence tells only what that floor sent and received.
 7. The agreements are just the answers that the lodgers believe.
-8. Only `send`, `next` and `again` can move a note or change a mind.
+8. Only `send`, `next` and `again` can move a note or change a mind. `ring` only adds a note.
 9. Cook judges by the terms that she prints.
 10. All five wagers can be won in one week, and an honest lift wins none.
 11. A lodger sends a postscript just when their own belief calls for it as Tuesday or Wednesday
     begins, and never the same one twice in a week. What other floors know makes no difference.
+12. A ring adds one note to the lift, and leaves every other note where it was.
+13. The bell brings one note an evening at most, and a refused ring changes nothing, so it doesn't
+    use up the ring.
 
 ## Other rules
 - A note that fits no open question, and is itself a question that the reader can answer, gets a
@@ -28,8 +36,9 @@ None.
   comes due.
 - A lodger's reply depends only on the form of the question: whether, when, where, how many or what.
 - Each question has a deed of its own for each reply that could answer it.
-- A postscript is a question like any other. Postscripts are numbered after the evening's five usual
-  notes, from floor 1 up, and a floor's version dates each by the evening when it was sent.
+- A postscript is a question like any other, except to the bell. Postscripts are numbered after the
+  evening's five usual notes, from floor 1 up, and a floor's version dates each by the evening when
+  it was sent.
 - If a conflict cancels Monday's answer, a postscript already sent stays, and so does its answer.
 - While the Major believes a yes of some sort to "Would you reconsider my suit?", he counts as
   accepted, and it's that yes that he sleeps on. His Monday agreement stays as it was.
@@ -60,4 +69,10 @@ None.
   Major were both told it. An accepted Major who is to call then doesn't knock on Thursday, and has
   a scene of his own.
 - The Major kneels wherever he was told to, accepted or not, except "Over my dead body".
+- A ring has the lodger write out their latest open question that isn't in the lift, and isn't a
+  postscript, on a note with the next number. A reply to either note is a reply to that question.
+  Nobody's open questions, their order, their answers or their version change.
+- An unused ring doesn't keep, and `again` starts with a fresh one.
+- A ring is refused for the first of these that applies: no such floor, it's Thursday, tonight's ring
+  is used, or the lodger has nothing to send.
 - The game ends with `quit` or the end of its input, and exits with 0.
