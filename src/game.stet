@@ -130,5 +130,7 @@ fn explain(refusal: Refusal) -> Text {
     :no_such_note => "There's no note with that number. Type look to see the lift."
     :already_delivered(holder) => "{holder.title} has that note, and is keeping it."
     :week_is_over => "It's Thursday, and the lift has stopped."
+    :already_rung => "Cook allows one ring an evening."
+    :nothing_to_send(lodger) => "{lodger.title} has nothing to send again."
   }
 }

@@ -27,6 +27,7 @@ pub type House {
   pub readonly notes: List<Note>,  // Every note so far, in the order that they were written.
   pub readonly agreements: List<Agreement> = [],  // Those that stand, oldest first.
   minds: [Mind; 5],  // From the bottom floor up.
+  rung_for: [Question?; 4] = [none; 4],  // What each day's ring brought down, from Monday on.
 }
   // No note is ever lost or reworded, and one that has been delivered stays where it is.
   claim every method { keeps_notes((old self).notes, @notes) }
@@ -38,9 +39,16 @@ pub type House {
     if question.day is some(day) { is_asked(@minds, question) == (Int(day) <= Int(@day)) }
   }
 
-  // No question is sent twice in a week, and none is sent that its asker doesn't remember.
+  // No question is sent that its asker doesn't remember. One that they do is sent once, and once
+  // more for each evening whose ring brought it.
   claim every question: Question {
-    times_sent(@notes, question) == if is_asked(@minds, question) { 1 } else { 0 }
+    times_sent(@notes, question)
+      == if is_asked(@minds, question) { 1 + @rung_for.count_of(question) } else { 0 }
+  }
+
+  // No postscript is sent twice in a week, bell or no bell.
+  claim every question: Question {
+    if question.is_postscript() { times_sent(@notes, question) <= 1 }
   }
 
   // The agreements are just the answers that the lodgers believe, in the order that they came.
@@ -114,7 +122,12 @@ spec fn agreed_by(agreements: [Agreement], lodger: Lodger) -> [Answer] {
     .map(agreement => Answer { question: agreement.question, note: agreement.note.wording })
 }
 
-pub type Refusal = no_such_note | already_delivered(Lodger) | week_is_over
+pub type Refusal =
+  | no_such_note
+  | already_delivered(Lodger)
+  | week_is_over
+  | already_rung
+  | nothing_to_send(Lodger)
 
 pub fn House.new() -> House {
   claim result.day == :monday
@@ -229,6 +242,25 @@ spec fn after_reading(before: Mind, note: Wording) -> Mind {
   var after = before
   _ = after.receive(note)
   after
+}
+
+// Has the lodger write out an open question again, on a new note in the lift.
+pub fn House.ring(edit self, lodger: Lodger) -> Question {
+  if @is_over() { fail Refusal.week_is_over }
+  if @rung_for[Int(@day)] is not none { fail Refusal.already_rung }
+
+  // Postscripts are passed over, since the same one is never sent twice in a week.
+  question = @minds[Int(lodger)].open.last_where(open => {
+    not open.is_postscript() and not @is_in_lift(open)
+  }) else fail Refusal.nothing_to_send(lodger)
+
+  @notes.push(Note { wording: :question(question), writer: lodger })
+  @rung_for[Int(@day)] = question
+  question
+}
+
+fn House.is_in_lift(self, question: Question) -> Bool {
+  @notes.any(note => note.place == :lift and note.wording == :question(question))
 }
 
 // Moves on to the next day. Notes that are still in the lift stay there.
