@@ -3,6 +3,7 @@ import ./cast { Lodger }
 
 pub type Command =
   | send(number: Int, reader: Lodger)
+  | ring(Lodger)
   | look
   | read_version(Lodger)
   | agreements
@@ -33,6 +34,7 @@ pub fn parse(line: Str) -> Command {
     ["help" | "?"] => :help
     ["quit" | "q"] => :quit
     ["read" | "r", ..] => :read_version(parse_floor(words[1..]))
+    ["ring", ..] => :ring(parse_floor(words[1..]))
     ["send" | "s", ..] => parse_send(words[1..])
     [first, ..] if first.to_int() is not none => parse_send(words)
     else => fail Mistake.unknown_command

@@ -11,6 +11,7 @@ test "a lodger can be named as the game names them" {
 test "each command has its own word, and most have a short one" {
   expect parse(each("look", "l")) == :look
   expect parse(each("read 2", "r 2")) == :read_version(:blount)
+  expect parse("ring 2") == :ring(:blount)
   expect parse(each("agreements", "a")) == :agreements
   expect parse(each("wagers", "w")) == :wagers
   expect parse("notes") == :notes
@@ -23,6 +24,14 @@ test "each command has its own word, and most have a short one" {
 test "a floor can be named by its number" {
   number = each(1..=5)
   expect parse("7 {number}") == :send(7, Lodger.all[number - 1])
+}
+
+test "ring names a floor in any of the ways that read does" {
+  floor = each("4", "floor 4", "aubin", "M. Aubin", " m  AUBIN ")
+  expect parse("read {floor}") == :read_version(:aubin) and parse("Ring {floor}") == :ring(:aubin)
+  expect parse(
+    each("ring", "ring 0", "ring 6", "ring cook", "ring 3 4")
+  ) fails Mistake.unknown_floor
 }
 
 expect parse("") == :look

@@ -24,13 +24,14 @@ pub fn Game.opening(self) -> Text {
   page.text()
 }
 
-// What a command does to the house. Only `send`, `next` and `again` do anything.
+// What a command does to the house. Only `send`, `ring`, `next` and `again` do anything.
 spec fn house_after(before: House, order: Command) -> House {
   var house = before
   match order {
     :send(number, reader) => if number >= 1 {
       _ = house.deliver(number - 1, reader) catch _ { return before }
     }
+    :ring(lodger) => _ = house.ring(lodger) catch _ { return before }
     :next => house.next_day() catch _ { return before }
     :again => house = House.new()
     :look | :read_version(_) | :agreements | :wagers | :notes | :help | :quit => {}
@@ -86,6 +87,7 @@ fn Game.obey(edit self, edit page: Page, order: Command) {
 
   match order {
     :send(number, reader) => @send(edit page, number, reader)
+    :ring(lodger) => @ring(edit page, lodger)
     :look => {
       kitchen.show_floors(edit page, @house)
       kitchen.show_lift(edit page, @house)
@@ -111,6 +113,12 @@ fn Game.send(edit self, edit page: Page, number: Int, reader: Lodger) {
   id = number.checked_sub(1) else fail Refusal.no_such_note
   reaction = @house.deliver(id, reader)
   kitchen.show_delivery(edit page, @house, id, reader, reaction)
+  kitchen.show_lift(edit page, @house)
+}
+
+fn Game.ring(edit self, edit page: Page, lodger: Lodger) {
+  question = @house.ring(lodger)
+  kitchen.show_ring(edit page, lodger, question)
   kitchen.show_lift(edit page, @house)
 }
 

@@ -304,3 +304,95 @@ test "the Major's postscripts are read and acted on in the owner's words" {
     expect last_response("2 4, 6 2, next, {moves}".split(',').list()).contains(words)
   }
 }
+
+// The response to the last of these moves.
+fn after(moves: Str) -> Text { last_response(moves.split(',').list()) }
+
+test "a question that was stopped at the wrong floor can be rung for, and answered" {
+  expect after("3 3, ring 3")
+    == `You ring for floor 3. Miss Finch sends it again: "Where is my Gladstone?" In the lift: `
+      + `1 "When may I expect what I am owed?" (Mrs Pruett, for Mr Tibb) `
+      + `2 "May I have your hand?" (Major Blount, for Mrs Pruett) `
+      + `4 "How many eggs would you advise?" (M. Aubin, for Mrs Pruett) `
+      + `5 "Would you take something in kind?" (Mr Tibb, for Mrs Pruett) `
+      + `6 "I beg your pardon?" (Miss Finch) `
+      + `7 "Where is my Gladstone?" (Miss Finch, for Major Blount)`
+  expect after("3 3, ring 3, notes").contains(`3 "Where is my Gladstone?" is with Miss Finch.`)
+  expect after("3 3, ring 3, 7 2, 8 3, agreements")
+    == `Miss Finch and Major Blount are agreed: "On the roof." Miss Finch asked "Where is my `
+      + `Gladstone?" Major Blount was, for once, answering that.`
+  expect after("3 3, ring 3, 7 2, 8 3, read 3")
+    == `FLOOR 3, ACCORDING TO MISS FINCH Monday. I wrote to Major Blount: "Where is my Gladstone?" `
+      + `A note came: "Where is my Gladstone?" That is just what I have been wondering myself. `
+      + `I wrote back: "I beg your pardon?" To my "Where is my Gladstone?" Major Blount replied: `
+      + `"On the roof." And he has no head for heights. I have borrowed a ladder and pinned up my `
+      + "skirt. It is such a comfort to live among people who understand one."
+}
+
+test "a ring is refused for the first reason that applies, and isn't used up by that" {
+  no_floor = "Name a floor from 1 to 5, or a lodger, such as Finch."
+  expect after("ring 1") == "Mrs Pruett has nothing to send again."
+  expect after("ring 1, ring 9") == no_floor and after("ring 1, ring 9, ring") == no_floor
+
+  rung = "ring 1, ring 9, ring, 1 5, ring pruett"
+  expect after(rung).starts_with(
+    `You ring for floor 1. Mrs Pruett sends it again: "When may I expect what I am owed?" In the`
+  )
+  expect after("{rung}, 2 1, ring 2") == "Cook allows one ring an evening."
+  expect after("{rung}, 2 1, ring 2, ring 3") == "Cook allows one ring an evening."
+  expect after("{rung}, ring 9") == no_floor
+
+  expect after("1 5, next, next, next, ring 1") == "It's Thursday, and the lift has stopped."
+  expect after("1 5, next, next, ring 1, next, ring 2")
+    == "It's Thursday, and the lift has stopped."
+  expect after("next, next, next, ring") == no_floor
+}
+
+test "a ring passes over the questions that are in the lift" {
+  expect after("2 1, next, ring 2")
+    .starts_with(`You ring for floor 2. Major Blount sends it again: "May I have your hand?"`)
+  expect after("2 1, next, ring 2, 8 3, 12 4").contains(`Back comes: "Certainly not."`)
+  expect after("2 1, next, ring 2, 8 3, 12 4, next, ring blount")
+    .ends_with(`19 "Where is the best place to kneel?" (Major Blount, for Miss Finch)`)
+}
+
+test "a settled question can't be rung for, until a conflict reopens it" {
+  expect after("2 3, 6 2, ring 2") == "Major Blount has nothing to send again."
+  expect after("2 3, 6 2, ring 2, 1 4, 7 2, ring 2")
+    .ends_with(`9 "May I have your hand?" (Major Blount, for Mrs Pruett)`)
+}
+
+test "a reply to either note is a reply to that question" {
+  expect after("5 1, ring 5, 7 3, 6 2, 8 5, agreements")
+    == `Major Blount and Mrs Pruett are agreed: "Only if it is washed." Major Blount asked "May I `
+      + `have your hand?" Mrs Pruett was answering "Would you take something in kind?" `
+      + `Mr Tibb and Miss Finch are agreed: "Yes, and the sooner the better." Mr Tibb asked "Would `
+      + `you take something in kind?" Miss Finch was, for once, answering that.`
+  expect after("5 1, ring 5, 7 3, 6 5, agreements")
+    .ends_with("Mrs Pruett was, for once, answering that.")
+}
+
+test "again starts with a fresh ring, and an unused one doesn't keep" {
+  expect after("1 5, ring 1, again, 1 5, ring 1") == after("1 5, ring 1")
+
+  tuesday = "1 5, ring 1, again, 1 5, 2 1, next, ring 1"
+  expect after(tuesday)
+    .ends_with(`13 "When may I expect what I am owed?" (Mrs Pruett, for Mr Tibb)`)
+  expect after("{tuesday}, ring 2") == "Cook allows one ring an evening."
+}
+
+test "a question that was rung for can go on its own poster" {
+  expect after("next, 8 1, ring 3, 12 3, agreements")
+    == `Miss Finch and a like-minded person are agreed: "What shall I put on the poster?" `
+      + `Miss Finch asked "What shall I put on the poster?" Miss Finch was only asking.`
+}
+
+test "a lodger whose only stopped question is a postscript has nothing to send again" {
+  expect after("3 2, 6 3, next, 12 1, ring 3") == "Miss Finch has nothing to send again."
+}
+
+test "the help lists the bell" {
+  expect after("help").contains(
+    "do the same. ring 3 Once an evening, have floor 3 send an open question again. look See"
+  )
+}

@@ -6,9 +6,11 @@ import ./page { Page }
 import ./postscripts
 import ./voice
 import ./wagers { Wager }
+import ./wording { Question }
 
 const commands: List<(Text, Text)> = [
   ("send 2 to 1", "Stop note 2 at floor 1. \"2 1\" and \"2 pruett\" do the same."),
+  ("ring 3", "Once an evening, have floor 3 send an open question again."),
   ("look", "See the open questions and the lift. So does a blank line."),
   ("read 3", "Read floor 3's version of the correspondence."),
   ("agreements", "See what has been agreed, and what each side meant."),
@@ -180,4 +182,10 @@ pub fn show_delivery(
   }
 
   if reaction.written_back(note) is some(answer) { page.item("", "Back comes: {answer.quoted()}") }
+}
+
+pub fn show_ring(edit page: Page, lodger: Lodger, question: Question) {
+  page.say(
+    "You ring for floor {lodger.floor()}. {lodger.title} sends it again: \"{question.words}\""
+  )
 }
