@@ -1,6 +1,6 @@
 // Checks the house against a plain model of the spec, which works on the words of the notes.
 import ./cast { Day, Lodger }
-import ./house { House, Note }
+import ./house { House, Note, Refusal }
 import ./playing
 import ./mind { Mind }
 import ./wording { Phrase, Question }
@@ -37,6 +37,7 @@ type Model {
   believed: List<(Text, Text)> = [],
   knows_of_mix_up: Bool = false,
   asked: List<Text> = [],
+  postscripts: List<Text> = [],
 }
 
 // Returns whether the note was taken as an answer.
@@ -114,6 +115,7 @@ fn ask_todays_questions(day: Day, edit models: [Model]) -> List<(Lodger, Text)> 
     postscript = models[Int(lodger)].postscript(lodger) else continue
     if day != :thursday and not models[Int(lodger)].asked.has(postscript) {
       notes.push((lodger, postscript))
+      models[Int(lodger)].postscripts.push(postscript)
     }
   }
 
@@ -129,17 +131,56 @@ fn written(notes: [Note]) -> List<(Lodger, Text)> {
   notes.map(note => (note.writer, note.wording.words()))
 }
 
-test "every lodger agrees with the model through 300 random, 300 scheming and 300 meddling weeks" {
-  var discoveries = 0, asked = Set<Text>(), changes_of_mind = Set<Lodger>()
-  for seed in 0..900 {
-    var house = House.new(), models = List.filled(5, Model {})
+// Rings the bell, and returns the words that it brought, if any.
+fn expect_ring(edit house: House, lodger: Lodger, model: Model, has_rung: Bool) -> Text? {
+  before = copy house
+  in_lift = house.in_lift().map(id => house.notes[id].wording.words())
+  spare = model.open.filter(words => not in_lift.has(words) and not model.postscripts.has(words))
+  if house.day != :thursday and not has_rung and spare.last() is some(words) {
+    expect house.ring(lodger).words == words
+    expect house.notes[..before.notes.size] == before.notes
+    expect written(house.notes[before.notes.size..]) == [(lodger, words)]
+    expect house.in_lift() == before.in_lift() + [before.notes.size]
+    return words
+  }
+
+  if house.day == :thursday {
+    expect house.ring(lodger) fails Refusal.week_is_over
+  } else if has_rung {
+    expect house.ring(lodger) fails Refusal.already_rung
+  } else {
+    expect house.ring(lodger) fails Refusal.nothing_to_send(_)
+  }
+
+  expect house == before
+  none
+}
+
+fn week(seed: Int) -> List<playing.Move> {
+  match seed {
+    0..=599 => playing.week(seed)
+    600..=899 => playing.meddling_week(seed)
+    else => playing.ringing_week(seed)
+  }
+}
+
+test "every lodger agrees with the model in 300 each of random, scheming, meddling and ringing weeks" {
+  var discoveries = 0, asked = Set<Text>(), changes_of_mind = Set<Lodger>(), rung_for = Set<Text>()
+  for seed in 0..1200 {
+    var house = House.new(), models = List.filled(5, Model {}), has_rung = false
     expect written(house.notes) == ask_todays_questions(:monday, edit models)
-    for move in if seed < 600 { playing.week(seed) } else { playing.meddling_week(seed) } {
+    for move in week(seed) {
       match move {
         :next_day => {
           earlier = house.notes.size
           house.next_day()
           expect written(house.notes[earlier..]) == ask_todays_questions(house.day, edit models)
+          has_rung = false
+        }
+        :ring(lodger) => if expect_ring(edit house, lodger, models[Int(lodger)], has_rung)
+            is some(words) {
+          rung_for.add(words)
+          has_rung = true
         }
         :deliver(id, reader) => {
           waiting = house.in_lift().size
@@ -162,4 +203,7 @@ test "every lodger agrees with the model through 300 random, 300 scheming and 30
 
   // Every postscript has to be sent in some week, and every lodger has to send both in one.
   expect asked.size == Question.all.size and changes_of_mind.size == Lodger.all.size
+
+  // Each of the fifteen usual questions has to be rung for in some week.
+  expect rung_for.size == 15
 }

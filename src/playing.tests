@@ -4,7 +4,7 @@ import ./cast { Lodger }
 import ./house { House, NoteId }
 import ./wording { Phrase, Question }
 
-pub type Move = deliver(NoteId, Lodger) | next_day
+pub type Move = deliver(NoteId, Lodger) | ring(Lodger) | next_day
 
 // A legal move. Days are long enough for most questions to be answered, and some contradicted.
 pub fn random_move(house: House, edit rng: random.Rng) -> Move {
@@ -141,9 +141,30 @@ fn meddling_move(house: House, edit rng: random.Rng) -> Move {
   rng.choice(useful) else :next_day
 }
 
+// A random or a meddling week, in which the bell is rung far more often than Cook allows.
+pub fn ringing_week(seed: Int) -> List<Move> {
+  var rng = random.new(seed), house = House.new(), moves = List<Move>()
+  while not house.is_over() {
+    move = if rng.below(5) == 0 {
+      Move.ring(Lodger.all[rng.below(5)])
+    } else if seed % 2 == 0 {
+      random_move(house, edit rng)
+    } else {
+      meddling_move(house, edit rng)
+    }
+
+    play(edit house, move)
+    moves.push(move)
+  }
+
+  moves + [Move.ring(Lodger.all[rng.below(5)])]
+}
+
+// A ring may be refused, but no other move is.
 pub fn play(edit house: House, move: Move) {
   match move {
     :deliver(id, reader) => _ = house.deliver(id, reader)
+    :ring(lodger) => _ = house.ring(lodger) catch _ { return }
     :next_day => house.next_day()
   }
 }

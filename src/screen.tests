@@ -9,6 +9,7 @@ import ./wagers { Wager }
 fn typed(move: Move) -> Text {
   match move {
     :deliver(id, reader) => "send {id + 1} to {Int(reader) + 1}"
+    :ring(lodger) => "ring {Int(lodger) + 1}"
     :next_day => "next"
   }
 }
@@ -112,9 +113,9 @@ fn shown(edit game: Game, line: Str) -> Text {
 }
 
 test "what the player is shown is how the house stands, after every move" {
-  for seed in 0..60 {
+  for seed in 0..80 {
     var game = Game.new(), house = House.new()
-    for move in playing.week(seed) {
+    for move in if seed < 60 { playing.week(seed) } else { playing.ringing_week(seed) } {
       _ = shown(edit game, typed(move))
       playing.play(edit house, move)
       expect shown(edit game, "look") == "{floors(house)} {lift(house)}"
@@ -162,4 +163,38 @@ test "each move is reported as it happened" {
       expect report.contains("{reader.title} knows of a mix-up") == (reaction is :contradicted(_))
     }
   }
+}
+
+test "a ring prints its note and the lift, or one refusal, and changes nobody's version" {
+  var refusals = Set<Text>()
+  for seed in 0..40 {
+    var game = Game.new(), house = House.new()
+    for move in playing.ringing_week(seed) {
+      before = copy game
+      earlier = house.notes.size
+      report = shown(edit game, typed(move))
+      playing.play(edit house, move)
+      :ring(lodger) = move else continue
+      [note] = house.notes[earlier..] else {
+        expect game == before
+        refusals.add(report.replace(lodger.title, "Somebody"))
+        continue
+      }
+
+      expect report
+        == "You ring for floor {Int(lodger) + 1}. {lodger.title} sends it again: {quoted(note)} "
+          + lift(house)
+
+      var unrung = copy before
+      for line in ["read 1", "read 2", "read 3", "read 4", "read 5", "agreements", "wagers"] {
+        expect game.respond(line) == unrung.respond(line)
+      }
+    }
+  }
+
+  expect refusals.keys().sorted() == [
+    "Cook allows one ring an evening.",
+    "It's Thursday, and the lift has stopped.",
+    "Somebody has nothing to send again.",
+  ]
 }

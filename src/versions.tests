@@ -47,7 +47,7 @@ test "a version quotes just what its floor sent and received, in order" {
       }
 
       match move {
-        :next_day => house.next_day()
+        :next_day | :ring(_) => playing.play(edit house, move)
         :deliver(id, reader) => {
           if house.deliver(id, reader) is :fitted(question) {
             logs[Int(reader)].push(question.words)
