@@ -31,11 +31,17 @@ test "an honest lift settles every question, and wins nothing" {
 }
 
 // A late reply can meet another question, so even an honest lift has its cross purposes.
-test "an honest lift wins nothing, in whatever order it delivers" {
-  var crossed_weeks = 0
-  for seed in 0..300 {
+test "an honest lift wins nothing, in whatever order it delivers, and whenever it rings" {
+  var crossed_weeks = 0, rings = 0
+  for seed in 0..600 {
     var rng = random.new(seed), house = House.new(), owed_to = Map<Int, Lodger>()
     while not house.is_over() {
+      if seed >= 300 and rng.below(3) == 0 {
+        earlier = house.notes.size
+        playing.play(edit house, :ring(Lodger.all[rng.below(5)]))
+        rings += house.notes.size - earlier
+      }
+
       :deliver(id, _) = playing.random_move(house, edit rng) else {
         house.next_day()
         continue
@@ -51,7 +57,7 @@ test "an honest lift wins nothing, in whatever order it delivers" {
     if cross_purposes(house) > 0 { crossed_weeks += 1 }
   }
 
-  expect crossed_weeks > 0
+  expect crossed_weeks > 0 and rings > 300
 }
 
 test "all five can be won in one week" { expect lost_after(perfect_week).is_empty() }

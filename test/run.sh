@@ -30,6 +30,16 @@ awk 'BEGIN {
 grep -qF '  Miss Finch has slept on "On the roof."' out
 grep -qF 'At eleven Miss Finch sets off round the square' out
 
+# The bell still works after that many notes, and as many refusals.
+awk 'BEGIN {
+  print "3 3"
+  for (n = 6; n < 20006; n++) { print n, 3; print "ring 5" }
+  print "ring 3"; print "ring 3"; print "20007 2"
+}' | "$PROGRAM" > out
+[ "$(grep -c '^Mr Tibb has nothing to send again.$' out)" = 20000 ]
+[ "$(grep -c '^Cook allows one ring an evening.$' out)" = 1 ]
+grep -qF 'Back comes: "On the roof."' out
+
 # The length of a line has no limit either.
 { head -c 10000000 /dev/zero | tr '\0' x; printf '\n1 5\n'; } | "$PROGRAM" > out
 grep -qF 'Back comes: "Thursday."' out
