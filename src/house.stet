@@ -51,6 +51,18 @@ pub type House {
     if question.is_postscript() { times_sent(@notes, question) <= 1 }
   }
 
+  // The lift never holds the same question twice.
+  claim every question: Question { copies_in_lift(@notes, question) <= 1 }
+
+  // The bell only brings a question that has been asked, and no evening's ring is used early.
+  claim every question: Question {
+    if not is_asked(@minds, question) { @rung_for.count_of(question) == 0 }
+  }
+
+  claim every day: Day {
+    if Int(day) > Int(@day) { @rung_for[Int(day)] is none }
+  }
+
   // The agreements are just the answers that the lodgers believe, in the order that they came.
   claim every lodger: Lodger {
     agreed_by(@agreements, lodger) == @minds[Int(lodger)].settled
@@ -96,6 +108,10 @@ spec fn times_sent(notes: [Note], question: Question) -> Int {
   notes.count(note => note.wording == :question(question))
 }
 
+spec fn copies_in_lift(notes: [Note], question: Question) -> Int {
+  notes.count(note => note.wording == :question(question) and note.place == :lift)
+}
+
 spec fn copies_held(notes: [Note], lodger: Lodger, wording: Wording) -> Int {
   notes.count(note => note.wording == wording and note.place == :floor(lodger))
 }
@@ -130,7 +146,7 @@ pub type Refusal =
   | nothing_to_send(Lodger)
 
 pub fn House.new() -> House {
-  claim result.day == :monday
+  claim result.day == :monday and not result.has_rung()
   claim result.notes == notes_asking(Question.all.filter(question => question.day == :monday))
 
   var minds = [Mind(:pruett), Mind(:blount), Mind(:finch), Mind(:aubin), Mind(:tibb)]
@@ -146,6 +162,9 @@ pub fn House.mind(self, lodger: Lodger) -> read Mind {
 }
 
 pub fn House.is_over(self) -> Bool { @day == :thursday }
+
+// Whether tonight's ring is used.
+spec fn House.has_rung(self) -> Bool { @rung_for[Int(@day)] is not none }
 
 // Stops the note at the lodger's floor. Any note that they write back is added to the lift.
 pub fn House.deliver(edit self, id: NoteId, reader: Lodger) -> Reaction {
@@ -209,7 +228,7 @@ pub fn House.deliver(edit self, id: NoteId, reader: Lodger) -> Reaction {
     }
   }
 
-  claim @day == old @day
+  claim @day == old @day and @rung_for == old @rung_for
   claim never panics
 
   if @is_over() { fail Refusal.week_is_over }
@@ -223,7 +242,15 @@ pub fn House.deliver(edit self, id: NoteId, reader: Lodger) -> Reaction {
   }
 
   match reaction {
-    :fitted(question) => @agreements.push(Agreement { question, note: @notes[id] })
+    :fitted(question) => {
+      @agreements.push(Agreement { question, note: @notes[id] })
+      prove question.asker == reader
+      prove every lodger: Lodger {
+        agreed_by(@agreements, lodger) == @minds[Int(lodger)].settled
+      } by {
+        agreeing(old @agreements, Agreement { question, note: @notes[id] }, lodger)
+      }
+    }
     :contradicted(conflict) => {
       @agreements.retain(each => each.question != conflict.question)
       prove every lodger: Lodger {
@@ -246,6 +273,34 @@ spec fn after_reading(before: Mind, note: Wording) -> Mind {
 
 // Has the lodger write out an open question again, on a new note in the lift.
 pub fn House.ring(edit self, lodger: Lodger) -> Question {
+  // A ring is refused for the first of these reasons that applies, and for no other.
+  claim if old @day == :thursday {
+    fails Refusal.week_is_over
+  } else if (old self).has_rung() {
+    fails Refusal.already_rung
+  } else if not (old @minds)[Int(lodger)].open.any(open => can_resend(old @notes, open)) {
+    fails Refusal.nothing_to_send(_)
+  } else {
+    succeeds
+  }
+
+  // A refusal changes nothing, so it doesn't use up the ring. Anything else does.
+  claim if fails { identical(self, old self) }
+  claim if succeeds { @has_rung() }
+
+  // It adds one note to the lift, just like the first, and leaves every other where it was.
+  claim if succeeds { @notes == old @notes + notes_asking([result]) }
+
+  // That's the latest of the lodger's own open questions that can be sent again.
+  claim if succeeds {
+    result.asker == lodger
+      and (old @minds)[Int(lodger)].open.last_where(open => can_resend(old @notes, open)) == result
+  }
+
+  // Nobody's questions, answers or diary change.
+  claim identical(@minds, old @minds) and @agreements == old @agreements and @day == old @day
+  claim never panics
+
   if @is_over() { fail Refusal.week_is_over }
   if @rung_for[Int(@day)] is not none { fail Refusal.already_rung }
 
@@ -256,7 +311,17 @@ pub fn House.ring(edit self, lodger: Lodger) -> Question {
 
   @notes.push(Note { wording: :question(question), writer: lodger })
   @rung_for[Int(@day)] = question
+  prove question.asker == lodger and is_asked(@minds, question)
+  prove every other: Question {
+    @rung_for.count_of(other)
+      == (old @rung_for).count_of(other) + if other == question { 1 } else { 0 }
+  }
+
   question
+}
+
+spec fn can_resend(notes: [Note], question: Question) -> Bool {
+  question.day is not none and copies_in_lift(notes, question) == 0
 }
 
 fn House.is_in_lift(self, question: Question) -> Bool {
@@ -271,6 +336,9 @@ pub fn House.next_day(edit self) {
   claim if succeeds { Int(@day) == Int(old @day) + 1 }
   claim never panics
 
+  // Each evening starts with its ring unused.
+  claim if succeeds { not @has_rung() }
+
   // All that happens overnight is that the new day's questions and postscripts are asked.
   claim every id, note in old @notes { @notes[id] == note }
   claim if succeeds {
@@ -282,6 +350,10 @@ pub fn House.next_day(edit self) {
   }
 
   claim @agreements == old @agreements
+
+  prove every question: Question {
+    copies_in_lift(@notes, question) <= times_sent(@notes, question)
+  }
 
   @day = Day.all.get(Int(@day) + 1) else fail Refusal.week_is_over
   serve_dessert(@day, tonights_questions(@day, @minds), edit @minds, edit @notes)
@@ -331,6 +403,11 @@ fn serve_dessert(day: Day, questions: [Question], edit minds: [Mind; 5], edit no
 
   claim every question: Question {
     times_sent(notes, question) == times_sent(old notes, question) + questions.count_of(question)
+  }
+
+  claim every question: Question {
+    copies_in_lift(notes, question)
+      == copies_in_lift(old notes, question) + questions.count_of(question)
   }
 
   claim every question in questions { has_written(notes, question.asker, :question(question)) }
@@ -443,6 +520,17 @@ pub proof fn belief_is_agreement(house: House, question: Question, note: Wording
 proof fn agreed_by_has(agreements: [Agreement], question: Question, note: Wording) {
   claim agreed_by(agreements, question.asker).has(Answer { question, note })
     == agreements.any(each => each.question == question and each.note.wording == note)
+}
+
+// A new agreement gives that answer to its asker, and nothing to anyone else.
+proof fn agreeing(agreements: [Agreement], added: Agreement, lodger: Lodger) {
+  claim agreed_by(agreements + [added], lodger)
+    == if lodger == added.question.asker {
+      agreed_by(agreements, lodger)
+        + [Answer { question: added.question, note: added.note.wording }]
+    } else {
+      agreed_by(agreements, lodger)
+    }
 }
 
 // Canceling a question's agreement takes that answer from its asker, and nothing from anyone else.
