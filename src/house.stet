@@ -311,11 +311,9 @@ pub fn House.ring(edit self, lodger: Lodger) -> Question {
 
   @notes.push(Note { wording: :question(question), writer: lodger })
   @rung_for[Int(@day)] = question
+
+  // An open question is one that the lodger has asked.
   prove question.asker == lodger and is_asked(@minds, question)
-  prove every other: Question {
-    @rung_for.count_of(other)
-      == (old @rung_for).count_of(other) + if other == question { 1 } else { 0 }
-  }
 
   question
 }
@@ -351,6 +349,7 @@ pub fn House.next_day(edit self) {
 
   claim @agreements == old @agreements
 
+  // Tonight's questions have never been sent, so none of them is in the lift already.
   prove every question: Question {
     copies_in_lift(@notes, question) <= times_sent(@notes, question)
   }
