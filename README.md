@@ -23,6 +23,7 @@ Type a line at a time. On Monday, try `send 5 to 1` and then `send 6 to 2`:
 | Type | To |
 |-|-|
 | `send 2 to 1`, `2 1` or `2 pruett` | stop note 2 at floor 1 |
+| `ring 3` | once an evening, have floor 3 send an open question again |
 | `look` | see each floor's open questions, and the lift |
 | `read 3` | read floor 3's perfectly sensible version |
 | `agreements` | see what's agreed, and what each side meant |
@@ -69,13 +70,22 @@ question is open, they send none.
 A yes of some sort is "Yes, and the sooner the better", "Only if it is washed", "When the floor is
 dry" or "As soon as it stops wobbling".
 
-A postscript is a question like any other, and arrives as its writer's latest. It can count towards
-the 12 agreements of Cook's fifth wager, and its answer is acted on when Thursday comes. It stays
-even if a conflict cancels Monday's answer, so a change of mind on Tuesday can bring the other one.
+A postscript is a question like any other, except that the bell won't bring it again. It arrives as
+its writer's latest. It can count towards the 12 agreements of Cook's fifth wager, and its answer is
+acted on when Thursday comes. It stays even if a conflict cancels Monday's answer, so a change of
+mind on Tuesday can bring the other one.
 
 The Major has a second chance. While he believes a yes of some sort to "Would you reconsider my
 suit?", he counts as accepted: for the wedding, on Thursday, and for Wednesday's postscript. Try
 `2 4`, `6 2`, `next`, `12 1`, `13 2` and `next`.
+
+## The bell
+If you've stopped a question at the wrong floor, ring for its writer. They take the latest of their
+open questions that isn't in the lift, and write it out on a new note. The first note stays where it
+is, and a reply to either is a reply to that question. Try `3 3`, `ring 3`, `7 2` and `8 3`.
+
+Cook allows one ring an evening, and it doesn't keep. A ring that's refused doesn't use it up. The
+bell passes over postscripts, since a lodger never sends the same one twice in a week.
 
 ## What's proved
 These are about the state of the game. How that's put into words on the screen is only tested.
@@ -88,7 +98,16 @@ These are about the state of the game. How that's put into words on the screen i
 - `next` moves on one day, and all that happens is that the new day's questions and postscripts are
   asked.
 - A lodger sends a postscript just when Tuesday or Wednesday begins, their own beliefs call for it
-  as above, and they haven't sent it yet. No question is sent twice in a week.
+  as above, and they haven't sent it yet. No postscript is sent twice in a week, and any other
+  question only if it's rung for.
+
+**The bell**
+- A ring adds one note to the lift, and leaves every other where it was. It has the lodger's latest
+  open question that isn't in the lift, and isn't a postscript. No mind or agreement changes.
+- A ring is refused just when it's Thursday, tonight's ring is used or the lodger has no such
+  question, and for the first of those reasons. A refused ring changes nothing.
+- The bell brings one note an evening at most, and each evening starts with its ring unused.
+- The lift never holds the same question twice.
 
 **Lodgers**
 - A lodger fits a note to the latest open question that it could answer, whenever there is one.
@@ -112,16 +131,16 @@ These are about the state of the game. How that's put into words on the screen i
   nobody knows of a mix-up either. That Cook's printed terms give those conditions is only tested.
 
 **Commands**
-- Only `send`, `next` and `again` can move a note or change a mind. A line that isn't understood
-  changes nothing.
+- Only `send`, `next` and `again` can move a note or change a mind, and `ring` only adds a note. A
+  line that isn't understood changes nothing.
 - Responding to a line never panics, however the week has gone. That doesn't cover running out of
   memory, printing the opening, or reading and writing the terminal.
 
 ## What's only tested
 The proofs take the first three of these as they find them.
 - Which words could grammatically answer which question. That's compared with a plain model for
-  every question and reply, and over 900 weeks: 300 random, 300 played to win, and 300 spent
-  changing people's minds. The model also checks the order of each evening's notes.
+  every question and reply, and over 1,200 weeks: 300 random, 300 played to win, 300 spent changing
+  people's minds, and 300 with the bell. The model also checks the order of each evening's notes.
 - Which reply each lodger gives. It's only proved to suit the question.
 - Which command a line is taken for.
 - That the program passes each line to one game, and prints each response.
@@ -135,7 +154,7 @@ The proofs take the first three of these as they find them.
 - That Cook judges by the terms that she prints. A test reads all five off the screen, judges 400
   weeks by their words, and compares that with her ticks. It fails on words that it can't read.
 - That all five wagers can be won in one week, and that an honest lift wins none. That's tried with
-  the notes delivered promptly, and in 300 random orders.
+  the notes delivered promptly, and in 600 random orders, half of them with the bell.
 
 Beyond that, the prose has only been read over, to see that it gives nothing away and that
 Thursday's scenes agree with each other.
