@@ -88,7 +88,8 @@ Cook allows one ring an evening, and it doesn't keep. A ring that's refused does
 bell passes over postscripts, since a lodger never sends the same one twice in a week.
 
 ## What's proved
-These are about the state of the game. How that's put into words on the screen is only tested.
+These are about the state of the game. How that's put into words on the screen is only tested. A
+lodger's mind is their questions, the answers that they believe, and the notes that they remember.
 
 **Notes**
 - A note's wording never changes, and no note is lost, until `again` starts a new week. Each has
@@ -98,14 +99,15 @@ These are about the state of the game. How that's put into words on the screen i
 - `next` moves on one day, and all that happens is that the new day's questions and postscripts are
   asked.
 - A lodger sends a postscript just when Tuesday or Wednesday begins, their own beliefs call for it
-  as above, and they haven't sent it yet. No postscript is sent twice in a week, and any other
-  question only if it's rung for.
+  as above, and they haven't sent it yet.
+- No postscript is sent twice in a week. Any other question is sent again only when it's rung for.
 
 **The bell**
-- A ring adds one note to the lift, and leaves every other where it was. It has the lodger's latest
-  open question that isn't in the lift, and isn't a postscript. No mind or agreement changes.
-- A ring is refused just when it's Thursday, tonight's ring is used or the lodger has no such
-  question, and for the first of those reasons. A refused ring changes nothing.
+- A ring adds one note to the lift, and leaves every other where it was. The new note asks the
+  lodger's latest open question that isn't in the lift, and isn't a postscript. No mind or agreement
+  changes.
+- A ring for a real floor is refused just when it's Thursday, tonight's ring is used or the lodger
+  has no such question. The first of those that applies is the reason. A refused ring changes nothing.
 - The bell brings one note an evening at most, and each evening starts with its ring unused.
 - The lift never holds the same question twice.
 
@@ -114,9 +116,9 @@ These are about the state of the game. How that's put into words on the screen i
 - Otherwise they put one note back in the lift. It's a reply if they were sent somebody else's
   question, or were asked about a reply that they've written (the second, if two are quoted). In
   every other case it's puzzled, and if they were sent a reply, it quotes that.
-- A note that isn't fitted leaves their questions and answers as they were, unless it's a conflict.
-  It's one just when they don't already believe those words, and it could answer a settled question
-  other than a "What shall I...?" Of those, the one that was settled last is reopened.
+- A note that isn't fitted is a conflict just when they don't already believe its words, and it
+  could answer a settled question other than a "What shall I...?" A conflict reopens the most
+  recently settled such question. Any other unfitted note leaves their questions and answers alone.
 - Each question that has been asked is either open or settled, and never both.
 - A lodger knows of a mix-up just when they've met a conflict. That takes two different replies on
   their own floor that could answer one of their questions. A delivery changes nothing that the
@@ -127,21 +129,23 @@ These are about the state of the game. How that's put into words on the screen i
 **Agreements and wagers**
 - The agreements are just the answers that the lodgers believe, and each rests on a note that lies
   on its asker's floor.
-- A wager is won just when the agreements that stand meet its conditions, and for the fifth, when
-  nobody knows of a mix-up either. That Cook's printed terms give those conditions is only tested.
+- Each of the first four wagers is won just when the agreements that stand meet its conditions. That
+  Cook's printed terms give the conditions of all five is only tested.
+- The fifth is won just when at least 12 agreements are marked as at cross purposes, and nobody
+  knows of a mix-up. That the right ones are marked is only tested.
 
 **Commands**
 - Only `send`, `next` and `again` can move a note or change a mind, and `ring` only adds a note. A
   line that isn't understood changes nothing.
-- Responding to a line never panics, however the week has gone. That doesn't cover running out of
-  memory, printing the opening, or reading and writing the terminal.
+- No line can crash the game, however the week has gone. That doesn't cover running out of memory,
+  printing the opening, or reading and writing the terminal.
 
 ## What's only tested
-The proofs take the first three of these as they find them.
+The proofs rely on the first three of these, and wouldn't catch a mistake in them.
 - Which words could grammatically answer which question. That's compared with a plain model for
   every question and reply, and over 1,200 weeks: 300 random, 300 played to win, 300 spent changing
   people's minds, and 300 with the bell. The model also checks the order of each evening's notes.
-- Which reply each lodger gives. It's only proved to suit the question.
+- Which reply each lodger gives. All that's proved is that it suits the question.
 - Which command a line is taken for.
 - That the program passes each line to one game, and prints each response.
 - All that's printed. Over many weeks, the tests check the floors, the lift, the notes, the
