@@ -387,12 +387,25 @@ test "a question that was rung for can go on its own poster" {
       + `Miss Finch asked "What shall I put on the poster?" Miss Finch was only asking.`
 }
 
-test "a lodger whose only stopped question is a postscript has nothing to send again" {
-  expect after("3 2, 6 3, next, 12 1, ring 3") == "Miss Finch has nothing to send again."
+test "a lodger whose only stopped question is a postscript says that it can't be sent twice" {
+  unstopped = "3 2, 6 3, next, ring 3"
+  expect after(unstopped) == "Miss Finch has nothing to send again."
+
+  stopped = "{unstopped}, 12 1, ring 3"
+  expect after(stopped)
+    == "Miss Finch never sends a postscript twice, and has nothing else to send."
+
+  // That doesn't use up the ring, and the other refusals come first.
+  expect after("{stopped}, 9 1, ring 3").starts_with(
+    `You ring for floor 3. Miss Finch sends it again: "What shall I put on the poster?"`
+  )
+  expect after("{stopped}, 9 1, ring 3, ring 3") == "Cook allows one ring an evening."
+  expect after("{stopped}, next, next, ring 3") == "It's Thursday, and the lift has stopped."
 }
 
-test "the help lists the bell" {
+test "the help lists the bell, and says that it won't bring a postscript" {
   expect after("help").contains(
-    "do the same. ring 3 Once an evening, have floor 3 send an open question again. look See"
+    "do the same. ring 3 Once an evening, have floor 3 send an open question again, but never a "
+      + "postscript. look See"
   )
 }
