@@ -284,6 +284,11 @@ pub fn House.ring(edit self, lodger: Lodger) -> Question {
     succeeds
   }
 
+  // The player is only told that there's nothing to send if every open question is in the lift.
+  claim if fails Refusal.nothing_to_send(_) {
+    every open in @minds[Int(lodger)].open { copies_in_lift(@notes, open) > 0 }
+  }
+
   // A refusal changes nothing, so it doesn't use up the ring. Anything else does.
   claim if fails { identical(self, old self) }
   claim if succeeds { @has_rung() }
