@@ -1,12 +1,7 @@
 # Notes
 
 ## Open questions about the spec
-Should the bell bring a postscript down again? Its ticket has a lodger send "the latest of their open
-questions that isn't in the lift already", which could be a postscript. But rule 11 says that the
-same postscript is never sent twice in a week, and the ticket doesn't name that rule. So the rule
-stands, and the bell passes over postscripts. After `3 2`, `6 3`, `next` and `12 1`, `ring 3` says
-that Miss Finch has nothing to send again, though "When could you come out with me?" is open. To
-allow it, rule 11 needs an exception for the bell.
+None.
 
 ## Rules that must always hold
 1. A note's wording never changes.
@@ -74,5 +69,6 @@ allow it, rule 11 needs an exception for the bell.
   Nobody's open questions, their order, their answers or their version change.
 - An unused ring doesn't keep, and `again` starts with a fresh one.
 - A ring is refused for the first of these that applies: no such floor, it's Thursday, tonight's ring
-  is used, or the lodger has nothing to send.
+  is used, or the lodger has nothing to send. If that's so and they have an open postscript that
+  isn't in the lift, the refusal says that they never send a postscript twice.
 - The game ends with `quit` or the end of its input, and exits with 0.

@@ -23,7 +23,7 @@ Type a line at a time. On Monday, try `send 5 to 1` and then `send 6 to 2`:
 | Type | To |
 |-|-|
 | `send 2 to 1`, `2 1` or `2 pruett` | stop note 2 at floor 1 |
-| `ring 3` | once an evening, have floor 3 send an open question again |
+| `ring 3` | once an evening, have floor 3 send an open question again, but never a postscript |
 | `look` | see each floor's open questions, and the lift |
 | `read 3` | read floor 3's perfectly sensible version |
 | `agreements` | see what's agreed, and what each side meant |
@@ -85,7 +85,8 @@ open questions that isn't in the lift, and write it out on a new note. The first
 is, and a reply to either is a reply to that question. Try `3 3`, `ring 3`, `7 2` and `8 3`.
 
 Cook allows one ring an evening, and it doesn't keep. A ring that's refused doesn't use it up. The
-bell passes over postscripts, since a lodger never sends the same one twice in a week.
+bell passes over postscripts, since a lodger never sends the same one twice in a week. If there's
+nothing else to send, the refusal says so.
 
 ## What's proved
 These are about the state of the game. How that's put into words on the screen is only tested. A
@@ -108,6 +109,8 @@ lodger's mind is their questions, the answers that they believe, and the notes t
   changes.
 - A ring for a real floor is refused just when it's Thursday, tonight's ring is used or the lodger
   has no such question. The first of those that applies is the reason. A refused ring changes nothing.
+- The reason is "nothing to send" only if all the lodger's open questions are in the lift. If one
+  isn't, it's a postscript, and that's the reason.
 - The bell brings one note an evening at most, and each evening starts with its ring unused.
 - The lift never holds the same question twice.
 

@@ -139,6 +139,8 @@ fn explain(refusal: Refusal) -> Text {
     :already_delivered(holder) => "{holder.title} has that note, and is keeping it."
     :week_is_over => "It's Thursday, and the lift has stopped."
     :already_rung => "Cook allows one ring an evening."
+    :only_postscripts(lodger) =>
+      "{lodger.title} never sends a postscript twice, and has nothing else to send."
     :nothing_to_send(lodger) => "{lodger.title} has nothing to send again."
   }
 }

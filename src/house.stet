@@ -143,6 +143,7 @@ pub type Refusal =
   | already_delivered(Lodger)
   | week_is_over
   | already_rung
+  | only_postscripts(Lodger)
   | nothing_to_send(Lodger)
 
 pub fn House.new() -> House {
@@ -278,10 +279,12 @@ pub fn House.ring(edit self, lodger: Lodger) -> Question {
     fails Refusal.week_is_over
   } else if (old self).has_rung() {
     fails Refusal.already_rung
-  } else if not (old @minds)[Int(lodger)].open.any(open => can_resend(old @notes, open)) {
-    fails Refusal.nothing_to_send(_)
-  } else {
+  } else if (old @minds)[Int(lodger)].open.any(open => can_resend(old @notes, open)) {
     succeeds
+  } else if (old @minds)[Int(lodger)].open.any(open => is_stopped_postscript(old @notes, open)) {
+    fails Refusal.only_postscripts(_)
+  } else {
+    fails Refusal.nothing_to_send(_)
   }
 
   // The player is only told that there's nothing to send if every open question is in the lift.
@@ -308,11 +311,14 @@ pub fn House.ring(edit self, lodger: Lodger) -> Question {
 
   if @is_over() { fail Refusal.week_is_over }
   if @rung_for[Int(@day)] is not none { fail Refusal.already_rung }
+  if @minds[Int(lodger)].open.all(open => @is_in_lift(open)) {
+    fail Refusal.nothing_to_send(lodger)
+  }
 
   // Postscripts are passed over, since the same one is never sent twice in a week.
   question = @minds[Int(lodger)].open.last_where(open => {
     not open.is_postscript() and not @is_in_lift(open)
-  }) else fail Refusal.nothing_to_send(lodger)
+  }) else fail Refusal.only_postscripts(lodger)
 
   @notes.push(Note { wording: :question(question), writer: lodger })
   @rung_for[Int(@day)] = question
@@ -325,6 +331,10 @@ pub fn House.ring(edit self, lodger: Lodger) -> Question {
 
 spec fn can_resend(notes: [Note], question: Question) -> Bool {
   question.day is not none and copies_in_lift(notes, question) == 0
+}
+
+spec fn is_stopped_postscript(notes: [Note], question: Question) -> Bool {
+  question.day is none and copies_in_lift(notes, question) == 0
 }
 
 fn House.is_in_lift(self, question: Question) -> Bool {

@@ -75,7 +75,7 @@ test "a question that the bell brought isn't sent again until it has left the li
 test "the bell passes over a postscript, which is never sent twice" {
   var house = house_after("3 2, 6 3, next, 12 1")
   expect house.mind(:finch).open == [:poster, :outing]
-  expect house.ring(:finch) fails :nothing_to_send(:finch)
+  expect house.ring(:finch) fails :only_postscripts(:finch)
   _ = house.deliver(8, :pruett)
   expect house.ring(:finch) == :poster
 }

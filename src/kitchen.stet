@@ -10,7 +10,7 @@ import ./wording { Question }
 
 const commands: List<(Text, Text)> = [
   ("send 2 to 1", "Stop note 2 at floor 1. \"2 1\" and \"2 pruett\" do the same."),
-  ("ring 3", "Once an evening, have floor 3 send an open question again."),
+  ("ring 3", "Once an evening, have floor 3 send an open question again, but never a postscript."),
   ("look", "See the open questions and the lift. So does a blank line."),
   ("read 3", "Read floor 3's version of the correspondence."),
   ("agreements", "See what has been agreed, and what each side meant."),

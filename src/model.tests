@@ -148,6 +148,8 @@ fn expect_ring(edit house: House, lodger: Lodger, model: Model, has_rung: Bool) 
     expect house.ring(lodger) fails Refusal.week_is_over
   } else if has_rung {
     expect house.ring(lodger) fails Refusal.already_rung
+  } else if model.postscripts.any(words => model.open.has(words) and not in_lift.has(words)) {
+    expect house.ring(lodger) fails Refusal.only_postscripts(_)
   } else {
     expect house.ring(lodger) fails Refusal.nothing_to_send(_)
   }

@@ -196,5 +196,6 @@ test "a ring prints its note and the lift, or one refusal, and changes nobody's 
     "Cook allows one ring an evening.",
     "It's Thursday, and the lift has stopped.",
     "Somebody has nothing to send again.",
+    "Somebody never sends a postscript twice, and has nothing else to send.",
   ]
 }
