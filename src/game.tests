@@ -409,3 +409,17 @@ test "the help lists the bell, and says that it won't bring a postscript" {
       + "postscript. look See"
   )
 }
+
+test "a Major who is found on the roof, or asleep, isn't also kept in his room" {
+  kneeling = after("2 1, 6 2, 3 2, ring 3, 8 2, 7 3, next, 9 2, 13 5, next, 17 2, next")
+  expect kneeling.contains("Miss Finch is on the roof, calling softly. She feels whiskers")
+  expect kneeling.contains(
+    "while Mother is alive. He counts the biscuit, reads the obituaries twice, and prays for snow."
+  )
+
+  sleeping = after("2 1, 6 2, 5 2, 7 3, next, next, next")
+  expect sleeping.contains("Miss Finch is on top of the sleeping Major")
+  expect sleeping.contains(
+    "doesn't know when to call. He has the carnations stand by until they drop."
+  )
+}

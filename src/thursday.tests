@@ -40,8 +40,8 @@ test "an accepted Major doesn't knock while Mother is alive, whenever the rent i
     "2 5, 5 3, 7 2, next, next, 6 2",              // She doesn't know.
   )
   expect wedding(house_after(moves))
-    == "The Major has been accepted, but mayn't call while Mother is alive. He keeps to his room "
-      + "with the biscuit, reads the obituaries twice, and prays for snow."
+    == "The Major has been accepted, but mayn't call while Mother is alive. He counts the "
+      + "biscuit, reads the obituaries twice, and prays for snow."
 }
 
 // The words of the answer that stands, or "" if there's none. This reads the agreements, so that it
