@@ -1,7 +1,9 @@
 # Notes
 
 ## Open questions about the spec
-None.
+Does dinner count as somewhere else, for rule 14? After `next` three times, Mr Tibb "spends rent day
+behind the cistern", and yet "everybody" is at dinner. The owner's own cases have both, so dinner is
+taken to come after the day, and both stay.
 
 ## Rules that must always hold
 1. A note's wording never changes.
@@ -20,6 +22,7 @@ None.
 12. A ring adds one note to the lift, and leaves every other note where it was.
 13. The bell brings one note an evening at most, and a refused ring changes nothing, so it doesn't
     use up the ring.
+14. No Thursday scene keeps a lodger in one place when another puts them somewhere else.
 
 ## Other rules
 - A note that fits no open question, and is itself a question that the reader can answer, gets a

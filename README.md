@@ -158,10 +158,12 @@ The proofs rely on the first three of these, and wouldn't catch a mistake in the
 - That a lodger speaks of an answer as if it came from whoever they asked, that Thursday doesn't
   call an answered lodger unanswered, that nothing said of a postscript hints at a mix-up, and that
   its scene keeps clear of what the others decide. These four tests only look for telltale words.
+- That no scene before Thursday's dinner keeps a lodger in one place when another puts them
+  somewhere else. A test reads the scenes of 1,000 weeks for this, also by telltale words.
 - That Cook judges by the terms that she prints. A test reads all five off the screen, judges 400
   weeks by their words, and compares that with her ticks. It fails on words that it can't read.
 - That all five wagers can be won in one week, and that an honest lift wins none. That's tried with
   the notes delivered promptly, and in 600 random orders, half of them with the bell.
 
 Beyond that, the prose has only been read over, to see that it gives nothing away and that
-Thursday's scenes agree with each other.
+Thursday's scenes agree in other ways.

@@ -1,7 +1,7 @@
 // How a postscript's writer acts on its answer on Thursday. A sequel may be printed beside any of
 // the other scenes, and after its writer has changed their mind about Monday. So none says how a
-// wager turns out, what was agreed on Monday, or where the Major or Mr Tibb is, since either may be
-// kept in one place all day.
+// wager turns out, what was agreed on Monday, or where Mr Tibb is, since he may be kept in one
+// place all day.
 import ./wording { Phrase, Question }
 
 pub table sequel(postscript: Question, answer: Phrase) -> Text {

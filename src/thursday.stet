@@ -92,12 +92,12 @@ fn wedding(house: House) -> Text {
   }
 
   time = reply_to(house, :call)
-    else return "The Major has been accepted, but doesn't know when to call. He stands to "
-      + "attention in his room until the carnations drop."
+    else return "The Major has been accepted, but doesn't know when to call. He has the "
+      + "carnations stand by until they drop."
 
   if not names_a_time(time) {
-    return "The Major has been accepted, but mayn't call while Mother is alive. He keeps to his "
-      + "room with the biscuit, reads the obituaries twice, and prays for snow."
+    return "The Major has been accepted, but mayn't call while Mother is alive. He counts the "
+      + "biscuit, reads the obituaries twice, and prays for snow."
   }
 
   if not Wager.wedding.is_won(house) {

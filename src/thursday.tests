@@ -79,7 +79,7 @@ table Ending    | words: Str {
   rent_paid     | "signs his receipt"
   wrong_sum     | "add it up again"
   rain          | "looks like rain"
-  left_waiting  | "carnations drop"
+  left_waiting  | "carnations stand by"
   besieging     | "prays for snow"
   turned_away   | "doesn't want any"
   married       | "banns"
