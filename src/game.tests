@@ -423,3 +423,38 @@ test "a Major who is found on the roof, or asleep, isn't also kept in his room" 
     "doesn't know when to call. He has the carnations stand by until they drop."
   )
 }
+
+test "words on the poster don't hide a conflict" {
+  moves = "3 2, 6 3, next, 8 5, 13 3, ring 2, 14 5, 15 3"
+  expect after(moves).starts_with(
+    `Floor 3. Miss Finch reads: "Under the bed." But I have had an answer to 'Where is my `
+      + "Gladstone?' and it was 'On the roof.' They can't both be for me. Oh, I have been reading "
+      + "other people's letters! Miss Finch knows of a mix-up, and that question is open again. "
+      + `Back comes: "First 'On the roof', and now 'Under the bed'?"`
+  )
+  expect after("{moves}, agreements")
+    == `Miss Finch and Mr Tibb are agreed: "Under the bed." Miss Finch asked "What shall I put on `
+      + `the poster?" Mr Tibb was answering "Where is the best place to kneel?"`
+  expect after("{moves}, wagers").ends_with("cross purposes: 1. Found out by: Miss Finch.")
+  expect after("{moves}, read 3").ends_with("I shall never quite trust a pudding again.")
+}
+
+test "words on the door don't hide a conflict" {
+  moves = "1 5, 6 1, next, next, 14 4, 18 1, 15 4, 19 1"
+  expect after(moves).contains(
+    "Mrs Pruett knows of a mix-up, and that question is open again. "
+      + `Back comes: "First 'Thursday', and now 'As soon as it stops wobbling'?"`
+  )
+  expect after("{moves}, agreements")
+    == `Mrs Pruett and M. Aubin are agreed: "As soon as it stops wobbling." Mrs Pruett asked "What `
+      + `shall I paint on the door?" M. Aubin was answering "When may I call upon you?"`
+}
+
+test "a reply that repeats the answer to one question doesn't conflict with another's" {
+  moves = "1 5, 6 1, next, 7 4, 13 1, 11 4, 14 1"
+  expect after(moves).starts_with(
+    `Floor 1. Mrs Pruett reads: "Eleven." Somebody in this house has been at the sherry. `
+      + `Back comes: "What do you mean, 'Eleven'?"`
+  )
+  expect after("{moves}, agreements").starts_with(`Mrs Pruett and Mr Tibb are agreed: "Thursday."`)
+}
