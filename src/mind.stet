@@ -244,6 +244,22 @@ fn Mind.conflict_with(self, second: Phrase) -> Conflict? {
   Conflict { question: rival.question, first, second }
 }
 
+// What's on a lodger's notice never decides whether a reply conflicts, or with what.
+pub proof fn notices_decide_no_conflict(one: Mind, other: Mind, reply: Phrase) {
+  require one.open == other.open and without_notices(one.settled) == without_notices(other.settled)
+
+  claim conflict_on(one, reply) == conflict_on(other, reply)
+}
+
+spec fn without_notices(answers: [Answer]) -> [Answer] {
+  answers.filter(answer => answer.question.form != :what_words)
+}
+
+spec fn conflict_on(mind: Mind, reply: Phrase) -> Conflict? {
+  var reader = mind
+  if reader.receive(:reply(reply)) is :contradicted(conflict) { conflict } else { none }
+}
+
 pub fn Mind.knows_of_mix_up(self) -> Bool {
   // Nobody is suspicious unless they hold two notes that disagree about one question.
   claim if result {
