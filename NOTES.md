@@ -23,6 +23,7 @@ taken to come after the day, and both stay.
 13. The bell brings one note an evening at most, and a refused ring changes nothing, so it doesn't
     use up the ring.
 14. No Thursday scene keeps a lodger in one place when another puts them somewhere else.
+15. What's on a lodger's notice never decides whether a reply conflicts.
 
 ## Other rules
 - A note that fits no open question, and is itself a question that the reader can answer, gets a
@@ -52,7 +53,8 @@ taken to come after the day, and both stay.
   written those words. If it quotes two, it's about the second. Anyone else begs its pardon. The new
   note is meant for the last question that its writer answered in those words.
 - A reply conflicts with the most recently settled question that it could answer, unless the lodger
-  already believes those same words. Nothing conflicts with the answer to a "What shall I...?"
+  already believes those same words. The answer to a "What shall I...?" is a notice. Its words don't
+  count as believed, and nothing conflicts with it.
 - A conflict cancels that agreement, and makes the question the lodger's latest open one. They know
   of a mix-up for the rest of the week, but tell nobody.
 - Notes stay in the lift, and questions stay open, from one evening to the next. On Thursday nothing

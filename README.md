@@ -119,9 +119,10 @@ lodger's mind is their questions, the answers that they believe, and the notes t
 - Otherwise they put one note back in the lift. It's a reply if they were sent somebody else's
   question, or were asked about a reply that they've written (the second, if two are quoted). In
   every other case it's puzzled, and if they were sent a reply, it quotes that.
-- A note that isn't fitted is a conflict just when they don't already believe its words, and it
-  could answer a settled question other than a "What shall I...?" A conflict reopens the most
+- A note that isn't fitted is a conflict just when it could answer a settled question, and doesn't
+  repeat the answer to one. A "What shall I...?" counts for neither. A conflict reopens the most
   recently settled such question. Any other unfitted note leaves their questions and answers alone.
+- The words on the poster or the door never decide whether a reply conflicts, or with what.
 - Each question that has been asked is either open or settled, and never both.
 - A lodger knows of a mix-up just when they've met a conflict. That takes two different replies on
   their own floor that could answer one of their questions. A delivery changes nothing that the

@@ -179,10 +179,11 @@ pub fn Mind.receive(edit self, note: Wording) -> Reaction {
       and answered == question
   }
 
-  // New words that fit no open question reopen the latest settled one that they could answer.
+  // New words that fit no open question reopen the latest settled one that they could answer. Words
+  // that are only on a notice count as new.
   claim (result is :contradicted(_))
     == (result is not :fitted(_)
-      and (old @settled).all(answer => answer.note != note)
+      and (old @settled).all(answer => answer.note != note or answer.question.form == :what_words)
       and (old @settled).any(answer => could_replace(note, answer)))
   claim if result is :contradicted(conflict) {
     (old @settled).last_where(answer => could_replace(note, answer))
@@ -201,6 +202,8 @@ pub fn Mind.receive(edit self, note: Wording) -> Reaction {
   match reaction {
     :fitted(question) => @settled.push(Answer { question, note })
     :contradicted(conflict) => {
+      // The question was settled, and so isn't open already.
+      prove @settled.count(answer => answer.question == conflict.question) == 1
       @settled.retain(answer => answer.question != conflict.question)
       @open.push(conflict.question)
     }
@@ -232,14 +235,12 @@ fn Mind.last_answered_with(self, phrase: Phrase) -> Question? {
 }
 
 // A reply conflicts with the latest answer that it could stand in for, unless it only repeats
-// something that the lodger believes. The words on a notice aren't information, so nothing
-// conflicts with those.
+// something that the lodger believes. The words on a notice aren't information, so they aren't
+// believed, and nothing conflicts with them.
 fn Mind.conflict_with(self, second: Phrase) -> Conflict? {
-  if @settled.any(answer => answer.note == :reply(second)) { return none }
-  rival = try @settled.last_where(answer => {
-    answer.question.form != :what_words and wording.suits(second, answer.question.form)
-  })
-
+  beliefs = @settled.filter(answer => answer.question.form != :what_words)
+  if beliefs.any(answer => answer.note == :reply(second)) { return none }
+  rival = try beliefs.last_where(answer => wording.suits(second, answer.question.form))
   :reply(first) = rival.note else panic("only a reply can settle a question of this form")
   Conflict { question: rival.question, first, second }
 }

@@ -49,7 +49,10 @@ fn Model.receive(edit self, note: Str) -> Bool {
     }
   }
 
-  if @believed.any(((_, answer)) => answer == note) { return false }
+  if @believed.any(((question, answer)) => answer == note and not is_notice(question)) {
+    return false
+  }
+
   for at in reverse 0..@believed.size {
     question = copy @believed[at].0
     if not is_notice(question) and is_grammatical(question, note) {
