@@ -458,3 +458,21 @@ test "a reply that repeats the answer to one question doesn't conflict with anot
   )
   expect after("{moves}, agreements").starts_with(`Mrs Pruett and Mr Tibb are agreed: "Thursday."`)
 }
+
+test "the Major can knock, or marry, while Mr Tibb's voice is still wobbling" {
+  knocking = after("5 1, 6 2, 2 1, 7 5, next, 14 4, 15 5, next, 17 4, 21 2, next")
+  expect knocking.contains("The moment it stops wobbling, the Major knocks at Mrs Pruett's door.")
+  expect knocking.contains("whether his voice has stopped wobbling. It hasn't")
+
+  expect after("1 4, 6 1, 2 1, 7 2, next, next, 16 4, 20 2, next")
+    .contains("The moment it stops wobbling, Mrs Pruett is listening for the rent")
+}
+
+test "Thursday remembers the doctor whom Mrs Pruett sent round" {
+  tuesday = "1 5, 2 5, 7 1, next, 13 2, 14 1"
+  expect after(tuesday).contains("I have sent round a doctor at my own expense.")
+  expect after("{tuesday}, next, next").contains(
+    "As Mr Tibb's mother had no doctor whatever until this week, Mrs Pruett gives her another "
+      + "twenty years"
+  )
+}
