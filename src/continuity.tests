@@ -1,6 +1,7 @@
-// Reads Thursday's scenes side by side, to see that they agree with each other. This goes by
-// telltale words, so a new place has to be added here.
+// Reads Thursday's scenes side by side, to see that they agree with each other and with the week's
+// deeds. This goes by telltale words, so a new place has to be added here.
 import ./cast { Lodger }
+import ./deeds
 import ./house { House }
 import ./page { Page }
 import ./playing { house_after_week, unwrapped }
@@ -97,4 +98,38 @@ test "no scene keeps a lodger in one place when another puts them somewhere else
 
   // The reading has to notice the lodger who really is kept in one place.
   expect kept.has((Lodger.tibb, "cistern"))
+}
+
+// The words that directly follow any of these openings.
+fn words_after(text: Str, openings: [Str]) -> List<Text> {
+  words_of(text).filter(word => {
+    not terms_in(text, openings.map(opening => "{opening} {word}")).is_empty()
+  })
+}
+
+test "Thursday doesn't say that there's none of something that a lodger has seen to" {
+  var told = Set<Text>(), lacking = Set<Text>()
+  for seed in 0..1000 {
+    told.extend(scenes(house_after_week(seed)).map(scene => scene.text))
+  }
+
+  for text in told {
+    lacking.extend(words_after(text, ["has no", "have no", "is no", "are no", "and no"]))
+  }
+
+  // A deed isn't undone when its answer is canceled, so any of them may have been done.
+  var forgotten = List<Text>()
+  for question in Question.all.filter(question => question.form != :what_words) {
+    for phrase in Phrase.all.filter(phrase => wording.suits(phrase, question.form)) {
+      deed = deeds.deed(question, :reply(phrase))
+      if words_after(deed, ["a", "an", "some"]).any(thing => lacking.has(thing)) {
+        forgotten.push(deed)
+      }
+    }
+  }
+
+  expect forgotten == []
+
+  // The reading has to notice what really is lacking.
+  expect lacking.has("cat") and lacking.has("money")
 }

@@ -243,6 +243,18 @@ test "a place or a time in a sentence is the one in the reply" {
   }
 }
 
+// Each lodger has their own idea of what's to stop wobbling, so a scene that said more than the
+// reply did could contradict another's.
+test "a time in a sentence waits on just what the reply did" {
+  time = each(Phrase.all.filter(names_a_time))
+  awaited = time.words.lower_ascii()
+    .trim_suffix(".")
+    .trim_prefix("as soon as ")
+    .trim_prefix("when ")
+    .trim_prefix("at ")
+  expect hour(time).lower_ascii().ends_with(" {awaited}")
+}
+
 test "a lodger who was given two answers isn't said to have had none" {
   expect not cat(house_after("3 2, 6 3, 5 2, 7 3")).contains("told nowhere")
   expect not rent(house_after("5 1, 6 5, next, 11 2, 13 5, 7 5, 14 5")).contains("nobody has told")
