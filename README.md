@@ -160,7 +160,9 @@ The proofs rely on the first three of these, and wouldn't catch a mistake in the
   call an answered lodger unanswered, that nothing said of a postscript hints at a mix-up, and that
   its scene keeps clear of what the others decide. These four tests only look for telltale words.
 - That no scene before Thursday's dinner keeps a lodger in one place when another puts them
-  somewhere else. A test reads the scenes of 1,000 weeks for this, also by telltale words.
+  somewhere else, or says that there's none of something that a lodger has provided. Two tests read
+  the scenes of 1,000 weeks for these, also by telltale words. A third checks that the time in a
+  scene waits on just what the reply did.
 - That Cook judges by the terms that she prints. A test reads all five off the screen, judges 400
   weeks by their words, and compares that with her ticks. It fails on words that it can't read.
 - That all five wagers can be won in one week, and that an honest lift wins none. That's tried with

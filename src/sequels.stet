@@ -9,8 +9,8 @@ pub table sequel(postscript: Question, answer: Phrase) -> Text {
     "Mrs Pruett sends a case of port to the one doctor who is attending Mr Tibb's mother, and "
       + "hopes that it will make his hand shake."
   :doctors  | :nil       =>
-    "As Mr Tibb's mother has no doctor whatever, Mrs Pruett gives her another twenty years, and "
-      + "puts the black hat back in its box."
+    "As Mr Tibb's mother had no doctor whatever until this week, Mrs Pruett gives her another "
+      + "twenty years, and puts the black hat back in its box."
   :doctors  | :two       =>
     "Mrs Pruett rings up each of the two doctors who are attending Mr Tibb's mother, to say "
       + "what the other has called him."

@@ -157,7 +157,7 @@ table hour(time: Phrase) -> Str {
   :floor_dry => "The moment the floor is dry"
   :eleven    => "On the stroke of eleven"
   :midnight  => "On the stroke of midnight"
-  :wobbling  => "Just as everything stops wobbling"
+  :wobbling  => "The moment it stops wobbling"
   :thursday  => "At the very height of Thursday"
   _          => panic("this reply isn't a time")
 }
