@@ -476,3 +476,12 @@ test "Thursday remembers the doctor whom Mrs Pruett sent round" {
       + "twenty years"
   )
 }
+
+test "a reply that's delivered to the lodger who asked isn't at cross purposes" {
+  expect after("1 5, 6 1, wagers").ends_with("cross purposes: 0. Found out by: nobody.")
+  expect after("1 5, 6 1, next, 7 4, 13 1, 11 4, 14 1, agreements")
+    == `Mrs Pruett and Mr Tibb are agreed: "Thursday." Mrs Pruett asked "When may I expect what I `
+      + `am owed?" Mr Tibb was, for once, answering that. Mrs Pruett and M. Aubin are agreed: `
+      + `"Eleven." Mrs Pruett asked "How many shillings can you spare?" M. Aubin was, for once, `
+      + "answering that."
+}
