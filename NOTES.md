@@ -24,6 +24,7 @@ taken to come after the day, and both stay.
     use up the ring.
 14. No Thursday scene keeps a lodger in one place when another puts them somewhere else.
 15. What's on a lodger's notice never decides whether a reply conflicts.
+16. A note is always for the question that it was written for, wherever it goes.
 
 ## Other rules
 - A note that fits no open question, and is itself a question that the reader can answer, gets a

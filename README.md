@@ -96,6 +96,9 @@ lodger's mind is their questions, the answers that they believe, and the notes t
 - A note's wording never changes, and no note is lost, until `again` starts a new week. Each has
   one place. A delivery moves that note from the lift to the chosen floor, where it stays, and moves
   no other.
+- A note is always for the question that it was written for, wherever it goes. For a reply, that's
+  the question that its writer was answering, and a reply that's repeated is for the last that they
+  answered in those words. A question or a puzzled note is written for none.
 - Any note in the lift can be delivered until Thursday, and a refused delivery changes nothing.
 - `next` moves on one day, and all that happens is that the new day's questions and postscripts are
   asked.
@@ -109,8 +112,8 @@ lodger's mind is their questions, the answers that they believe, and the notes t
   changes.
 - A ring for a real floor is refused just when it's Thursday, tonight's ring is used or the lodger
   has no such question. The first of those that applies is the reason. A refused ring changes nothing.
-- The reason is "nothing to send" only if all the lodger's open questions are in the lift. If one
-  isn't, it's a postscript, and that's the reason.
+- When the lodger has no such question, the reason is that postscripts aren't sent twice if they have
+  an open one that isn't in the lift. It's "nothing to send" only if all their open questions are there.
 - The bell brings one note an evening at most, and each evening starts with its ring unused.
 - The lift never holds the same question twice.
 
@@ -135,8 +138,8 @@ lodger's mind is their questions, the answers that they believe, and the notes t
   on its asker's floor.
 - Each of the first four wagers is won just when the agreements that stand meet its conditions. That
   Cook's printed terms give the conditions of all five is only tested.
-- The fifth is won just when at least 12 agreements are marked as at cross purposes, and nobody
-  knows of a mix-up. That the right ones are marked is only tested.
+- The agreements that count as at cross purposes are just those whose note wasn't written for that
+  very question. The fifth wager is won just when there are at least 12, and nobody knows of a mix-up.
 
 **Commands**
 - Only `send`, `next` and `again` can move a note or change a mind, and `ring` only adds a note. A

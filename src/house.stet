@@ -2,7 +2,7 @@
 import ./cast { Day, Lodger }
 import ./mind { Answer, Entry, Mind, Reaction, records_asking }
 import ./postscripts { is_called_for }
-import ./wording { Question, Wording }
+import ./wording { Phrase, Question, Wording }
 
 pub type Place = lift | floor(Lodger)
 
@@ -29,7 +29,8 @@ pub type House {
   minds: [Mind; 5],  // From the bottom floor up.
   rung_for: [Question?; 4] = [none; 4],  // What each day's ring brought down, from Monday on.
 }
-  // No note is ever lost or reworded, and one that has been delivered stays where it is.
+  // No note is ever lost, reworded or put down to another writer or question, and one that has been
+  // delivered stays where it is.
   claim every method { keeps_notes((old self).notes, @notes) }
 
   // Each lodger lives on their own floor, and has asked just their usual questions for the days so
@@ -100,6 +101,17 @@ pub type House {
     }
   }
 
+  // Wherever it lies, a reply is for a question that its writer answered in those words, and no
+  // other note is for any question.
+  claim every note in @notes {
+    if note.wording is :reply(phrase) {
+      note.written_for is some(question)
+        and has_answered(@minds[Int(note.writer)], question, phrase)
+    } else {
+      note.written_for is none
+    }
+  }
+
 spec fn is_asked(minds: [Mind; 5], question: Question) -> Bool {
   records_asking(minds[Int(question.asker)].diary, question)
 }
@@ -120,14 +132,19 @@ spec fn times_read(mind: Mind, wording: Wording) -> Int {
   mind.diary.count(entry => entry is :received(told, _) and told == wording)
 }
 
+spec fn has_answered(mind: Mind, question: Question, phrase: Phrase) -> Bool {
+  any entry in mind.diary {
+    entry is :received(_, reaction) and reaction == :replied(question, phrase)
+  }
+}
+
 spec fn has_written(notes: [Note], lodger: Lodger, wording: Wording) -> Bool {
   any note in notes { note.wording == wording and note.writer == lodger }
 }
 
 pub spec fn keeps_notes(before: [Note], after: [Note]) -> Bool {
   before.size <= after.size and every id, note in before {
-    after[id].wording == note.wording
-      and after[id].writer == note.writer
+    after[id] == Note { ..note, place: after[id].place }
       and (note.place == :lift or after[id].place == note.place)
   }
 }

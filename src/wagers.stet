@@ -112,6 +112,8 @@ pub fn major_kneels_at(house: House, question: Question) -> Bool {
 }
 
 pub fn cross_purposes(house: House) -> Int {
+  claim result == house.agreements.count(each => each.note.written_for != each.question)
+
   house.agreements.count(agreement => agreement.is_at_cross_purposes())
 }
 
