@@ -112,8 +112,8 @@ lodger's mind is their questions, the answers that they believe, and the notes t
   changes.
 - A ring for a real floor is refused just when it's Thursday, tonight's ring is used or the lodger
   has no such question. The first of those that applies is the reason. A refused ring changes nothing.
-- When the lodger has no such question, the reason is that postscripts aren't sent twice if they have
-  an open one that isn't in the lift. It's "nothing to send" only if all their open questions are there.
+- That last reason is "nothing to send" only if all the lodger's open questions are in the lift.
+  Otherwise one that isn't is a postscript, and the reason is that those aren't sent twice.
 - The bell brings one note an evening at most, and each evening starts with its ring unused.
 - The lift never holds the same question twice.
 
@@ -139,7 +139,8 @@ lodger's mind is their questions, the answers that they believe, and the notes t
 - Each of the first four wagers is won just when the agreements that stand meet its conditions. That
   Cook's printed terms give the conditions of all five is only tested.
 - The agreements that count as at cross purposes are just those whose note wasn't written for that
-  very question. The fifth wager is won just when there are at least 12, and nobody knows of a mix-up.
+  very question. The fifth wager is won just when there are at least 12, and nobody knows of a
+  mix-up.
 
 **Commands**
 - Only `send`, `next` and `again` can move a note or change a mind, and `ring` only adds a note. A

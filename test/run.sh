@@ -40,6 +40,16 @@ awk 'BEGIN {
 [ "$(grep -c '^Cook allows one ring an evening.$' out)" = 1 ]
 grep -qF 'Back comes: "On the roof."' out
 
+# After that many notes, the bell still owns up to a postscript, and the poster hides no conflict.
+awk 'BEGIN {
+  print "3 2"; print "6 3"; print "1 5"
+  for (n = 7; n < 20007; n++) print n, 3
+  print "next"; print "20013 1"; print "ring 3"
+  print "20009 5"; print "20015 3"; print "ring 2"; print "20016 5"; print "20017 3"
+}' | "$PROGRAM" > out
+grep -qF 'Miss Finch never sends a postscript twice, and has nothing else to send.' out
+grep -qF "Back comes: \"First 'On the roof', and now 'Under the bed'?\"" out
+
 # The length of a line has no limit either.
 { head -c 10000000 /dev/zero | tr '\0' x; printf '\n1 5\n'; } | "$PROGRAM" > out
 grep -qF 'Back comes: "Thursday."' out
