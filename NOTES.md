@@ -1,10 +1,5 @@
 # Notes
 
-## Open questions about the spec
-Does dinner count as somewhere else, for rule 14? After `next` three times, Mr Tibb "spends rent day
-behind the cistern", and yet "everybody" is at dinner. The owner's own cases have both, so dinner is
-taken to come after the day, and both stay.
-
 ## Rules that must always hold
 1. A note's wording never changes.
 2. A note is in exactly one place at a time: the lift, or the floor where I stopped it.
@@ -22,7 +17,8 @@ taken to come after the day, and both stay.
 12. A ring adds one note to the lift, and leaves every other note where it was.
 13. The bell brings one note an evening at most, and a refused ring changes nothing, so it doesn't
     use up the ring.
-14. No Thursday scene keeps a lodger in one place when another puts them somewhere else.
+14. No scene before Thursday's dinner keeps a lodger in one place when another puts them somewhere
+    else.
 15. What's on a lodger's notice never decides whether a reply conflicts.
 16. A note is always for the question that it was written for, wherever it goes.
 
