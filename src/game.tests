@@ -1,29 +1,28 @@
 import ./playing { unwrapped }
 
-// Plays the lines, and returns the response to the last, with its layout removed.
-fn last_response(lines: [Str]) -> Text {
+// Types these moves into a new game, and returns the response to the last, with its layout removed.
+fn after(moves: Str) -> Text {
   var game = Game.new(), response = ""
-  for line in lines { response = game.respond(line) }
+  for line in moves.split(',') { response = game.respond(line) }
   unwrapped(response)
 }
 
 test "a delivery shows the note that comes back" {
-  response = last_response(["send 1 to 5"])
+  response = after("send 1 to 5")
   expect response.starts_with("Floor 5. Mr Tibb reads: \"When may I expect what I am owed?\"")
   expect response.ends_with("6 \"Thursday.\" (Mr Tibb)")
 }
 
 test "notes says where each note is" {
-  response = last_response(["1 5", "notes"])
+  response = after("1 5, notes")
   expect response.contains("1 \"When may I expect what I am owed?\" is with Mr Tibb.")
   expect response.ends_with("6 \"Thursday.\" is in the lift.")
 }
 
 test "a move that can't be made is explained" {
-  expect last_response(["1 5", "1 4"]) == "Mr Tibb has that note, and is keeping it."
-  expect last_response([each("0 1", "6 1", "-9223372036854775808 1")])
-    .starts_with("There's no note")
-  expect last_response(["n", "n", "n", each("1 5", "next")]).starts_with("It's Thursday")
+  expect after("1 5, 1 4") == "Mr Tibb has that note, and is keeping it."
+  expect after(each("0 1", "6 1", "-9223372036854775808 1")).starts_with("There's no note")
+  expect after("n, n, n, {each("1 5", "next")}").starts_with("It's Thursday")
 }
 
 test "no line that's typed can crash the game, or overflow the screen" (lines: List<Text>) {
@@ -32,12 +31,12 @@ test "no line that's typed can crash the game, or overflow the screen" (lines: L
 }
 
 test "a lodger is overheard making sense of a question that wasn't meant for them" {
-  expect last_response(["2 aubin"])
+  expect after("2 aubin")
     .contains("my hand of pork. It is spoken for. Back comes: \"Certainly not.\"")
 }
 
 test "the player hears when a lodger finds out" {
-  response = last_response(["2 1", "5 3", "6 2", "7 2"])
+  response = after("2 1, 5 3, 6 2, 7 2")
   expect response.contains(
     "an answer to 'May I have your hand?' and it was 'Only if it is washed.'"
   )
@@ -45,95 +44,94 @@ test "the player hears when a lodger finds out" {
 }
 
 test "a reply is acted upon" {
-  expect last_response(["5 1", "6 2"])
+  expect after("5 1, 6 2")
     .contains("That settles \"May I have your hand?\" A fair condition. I have drawn carbolic")
 }
 
 test "two floors have their own versions of one note" {
-  expect last_response(["5 1", "6 2", "read 1"]).contains(
+  expect after("5 1, 6 2, read 1").contains(
     "I was asked: \"Would you take something in kind?\" Mr Tibb means to pay me in something "
       + "other than money. I know what his things are like. I wrote back: \"Only if it is washed.\""
   )
-  expect last_response(["5 1", "6 2", "read 2"]).contains(
+  expect after("5 1, 6 2, read 2").contains(
     "Monday. I wrote to Mrs Pruett: \"May I have your hand?\" To my \"May I have your hand?\" "
       + "Mrs Pruett replied: \"Only if it is washed.\" A fair condition."
   )
 }
 
 test "a floor's version is the same whoever really wrote the note" {
-  from_the_major = last_response(["1 2", "n", "6 1", "read 1"])
-  from_the_cook = last_response(["n", "6 4", "11 1", "read 1"])
+  from_the_major = after("1 2, n, 6 1, read 1")
+  from_the_cook = after("n, 6 4, 11 1, read 1")
   expect from_the_major.contains("Mr Tibb replied: \"Eleven.\"")
   expect from_the_major == from_the_cook
 }
 
 test "an agreement shows what each side meant" {
-  expect last_response(["agreements"]) == "Nothing is agreed so far."
-  expect last_response(["5 1", "6 2", "agreements"])
+  expect after("agreements") == "Nothing is agreed so far."
+  expect after("5 1, 6 2, agreements")
     == "Major Blount and Mrs Pruett are agreed: \"Only if it is washed.\" Major Blount asked "
       + "\"May I have your hand?\" Mrs Pruett was answering \"Would you take something in kind?\""
-  expect last_response(["2 1", "6 2", "agreements"]).ends_with("was, for once, answering that.")
-  expect last_response(["n", "2 3", "agreements"]).ends_with("Major Blount was only asking.")
+  expect after("2 1, 6 2, agreements").ends_with("was, for once, answering that.")
+  expect after("n, 2 3, agreements").ends_with("Major Blount was only asking.")
 }
 
 test "a reply that's been puzzled over and repeated still means what it did" {
-  expect last_response(["1 5", "6 3", "7 5", "8 1", "agreements"])
-    .ends_with("Mr Tibb was, for once, answering that.")
+  expect after("1 5, 6 3, 7 5, 8 1, agreements").ends_with("Mr Tibb was, for once, answering that.")
 }
 
 test "the wagers show how things stand" {
-  response = last_response(["1 2", "6 4", "next", "10 1", "13 4", "wagers"])
+  response = after("1 2, 6 4, next, 10 1, 13 4, wagers")
   expect response.contains("[ ] Marry off the Major.")
   expect response.contains("[x] Perfect the pudding.")
   expect response.ends_with("Agreements at cross purposes: 1. Found out by: nobody.")
 }
 
 test "the week can be started afresh" {
-  expect last_response(["1 5", "n", "n", "n", "again", "notes"]) == last_response(["notes"])
+  expect after("1 5, n, n, n, again, notes") == after("notes")
 }
 
 test "look lists each floor's open questions with the latest first" {
-  expect last_response(["n", "n", "look"]).contains(
+  expect after("n, n, look").contains(
     `owes the rent "Is it safe to come down?" "How many sheets would satisfy you?" `
       + `"Would you take something in kind?" Floor 4`
   )
 }
 
 test "help lists the commands, and the week goes on as it was" {
-  expect last_response(["1 5", "help"]).contains("You can type: send 2 to 1")
-  expect last_response(["1 5", "n", "help", "notes"]) == last_response(["1 5", "n", "notes"])
+  expect after("1 5, help").contains("You can type: send 2 to 1")
+  expect after("1 5, n, help, notes") == after("1 5, n, notes")
 }
 
 test "an empty lift says what to do next, until Thursday" {
   monday = "1 5, 6 1, 2 1, 7 2, 3 2, 8 3, 4 1, 9 4, 5 1, 10 5"
-  expect last_response(monday.split(',').list()).ends_with("The lift is empty. Type next.")
+  expect after(monday).ends_with("The lift is empty. Type next.")
 
   week = "{monday}, n, 13 3, 11 5, 21 1, 12 3, 22 2, 14 3, 23 4, 15 1, 24 5, "
     + "16 5, 25 1, 17 1, 26 2, 18 2, 27 3, 19 5, 28 4, 20 1, 29 5, "
     + "n, 30 1, 31 1, 35 2, 32 4, 36 3, 33 1, 37 4, 34 2, 38 5, n, look"
-  expect last_response(week.split(',').list()).ends_with("The lift is empty.")
+  expect after(week).ends_with("The lift is empty.")
 }
 
 test "the game opens with the help and Monday evening, and again goes back to that evening" {
   opening = unwrapped(Game.new().opening())
-  monday = last_response(["1 5", "n", "again"])
-  expect monday.starts_with("MONDAY EVENING") and monday.ends_with(last_response(["look"]))
+  monday = after("1 5, n, again")
+  expect monday.starts_with("MONDAY EVENING") and monday.ends_with(after("look"))
   expect opening.starts_with("NOTES IN THE DUMBWAITER")
-  expect opening.ends_with("{last_response(["help"])} {monday}")
+  expect opening.ends_with("{after("help")} {monday}")
 }
 
 test "a lodger who is sent their own question doesn't answer it" {
-  expect last_response(["1 1"])
+  expect after("1 1")
     .contains(`That is just what I have been wondering myself. Back comes: "I beg your pardon?"`)
 }
 
 test "'Not while Mother is alive' answers when" {
-  expect last_response(["2 5", "6 1"]).starts_with(
+  expect after("2 5, 6 1").starts_with(
     `Floor 1. Mrs Pruett reads: "Not while Mother is alive." `
       + `That settles "When may I expect what I am owed?" So he has expectations. I have stopped `
       + "sending his mother my calf's-foot jelly. In the lift:"
   )
-  expect last_response(["2 5", "6 1", "5 3", "7 2", "next", "next", "11 5", "20 2"]).starts_with(
+  expect after("2 5, 6 1, 5 3, 7 2, next, next, 11 5, 20 2").starts_with(
     `Floor 2. Major Blount reads: "Not while Mother is alive." `
       + `That settles "When may I call upon you?" A siege, then. I have laid in biscuit, and sent `
       + "the old lady a toboggan. In the lift:"
@@ -141,17 +139,17 @@ test "'Not while Mother is alive' answers when" {
 }
 
 test "'As soon as it stops wobbling' and 'When the floor is dry' answer whether" {
-  expect last_response(["1 4", "6 2"]).starts_with(
+  expect after("1 4, 6 2").starts_with(
     `Floor 2. Major Blount reads: "As soon as it stops wobbling." `
       + `That settles "May I have your hand?" Overcome, poor woman. I have sent down brandy, and `
       + "hold myself in readiness. In the lift:"
   )
-  expect last_response(["1 4", "6 5"]).starts_with(
+  expect after("1 4, 6 5").starts_with(
     `Floor 5. Mr Tibb reads: "As soon as it stops wobbling." `
       + `That settles "Would you take something in kind?" She will take verse, once the metre is `
       + "steady. I have put a book under one foot. In the lift:"
   )
-  expect last_response(["next", "next", "11 1", "12 1", "16 4"]).starts_with(
+  expect after("next, next, 11 1, 12 1, 16 4").starts_with(
     `Floor 4. M. Aubin reads: "When the floor is dry." `
       + `That settles "May I boil one of your stockings?" She will not go barefoot in the wet. I am `
       + "fanning her landing with a tray. In the lift:"
@@ -159,7 +157,7 @@ test "'As soon as it stops wobbling' and 'When the floor is dry' answer whether"
 }
 
 test "a reply that answers both when and whether conflicts as any other does" {
-  expect last_response(["2 3", "6 2", "1 4", "7 2"]).starts_with(
+  expect after("2 3, 6 2, 1 4, 7 2").starts_with(
     `Floor 2. Major Blount reads: "As soon as it stops wobbling." But I have had an answer to `
       + "'May I have your hand?' and it was 'Yes, and the sooner the better.' Our lines of "
       + "communication have been tampered with. Stand everything down. Major Blount knows of a "
@@ -169,47 +167,44 @@ test "a reply that answers both when and whether conflicts as any other does" {
 }
 
 test "a bare 'Thursday' doesn't answer whether" {
-  expect last_response(["1 5", "6 2"]).starts_with(
+  expect after("1 5, 6 2").starts_with(
     `Floor 2. Major Blount reads: "Thursday." Code, evidently. Not one of ours. `
       + `Back comes: "What do you mean, 'Thursday'?"`
   )
 }
 
 test "a question on its own poster counts towards the fifth wager, and Cook's terms say so" {
-  expect last_response(["next", "8 3", "wagers"]).ends_with(
+  expect after("next, 8 3, wagers").ends_with(
     "[ ] Have 12 agreements at cross purposes, each on a note that wasn't written in answer to that "
       + "question, and let nobody find out. Agreements at cross purposes: 1. Found out by: nobody."
   )
 }
 
 test "a postscript is replied to, fitted and agreed like any other question" {
-  expect last_response(["5 1", "6 5", "next", "12 2"]).starts_with(
+  expect after("5 1, 6 5, next, 12 2").starts_with(
     `Floor 2. Major Blount reads: "When would you like it read aloud?" Somebody has got hold of `
       + `the Riot Act. I like it after breakfast. Back comes: "Eleven."`
   )
-  expect last_response(["5 1", "6 5", "next", "12 2", "13 5"]).starts_with(
+  expect after("5 1, 6 5, next, 12 2, 13 5").starts_with(
     `Floor 5. Mr Tibb reads: "Eleven." That settles "When would you like it read aloud?" A morning `
       + "audience, while she is fresh. I have begun gargling. In the lift:"
   )
-  expect last_response(["5 1", "6 5", "next", "12 2", "13 5", "agreements"]).ends_with(
+  expect after("5 1, 6 5, next, 12 2, 13 5, agreements").ends_with(
     `Mr Tibb and Major Blount are agreed: "Eleven." Mr Tibb asked "When would you like it read `
       + `aloud?" Major Blount was, for once, answering that.`
   )
 }
 
 test "a postscript can be painted on a notice, puzzle its writer, and be contradicted" {
-  expect last_response(["5 1", "6 5", "next", "12 3"])
-    .contains("under it: WHEN WOULD YOU LIKE IT READ ALOUD?")
-  expect last_response(["5 1", "6 5", "next", "12 5"])
+  expect after("5 1, 6 5, next, 12 3").contains("under it: WHEN WOULD YOU LIKE IT READ ALOUD?")
+  expect after("5 1, 6 5, next, 12 5")
     .contains(`That is just what I have been wondering myself. Back comes: "I beg your pardon?"`)
-  expect last_response(["5 1", "6 5", "next", "12 2", "13 5", "1 5", "14 5"])
+  expect after("5 1, 6 5, next, 12 2, 13 5, 1 5, 14 5")
     .contains("an answer to 'When would you like it read aloud?' and it was 'Eleven.'")
 }
 
 // What's announced as the last of these moves begins an evening.
-fn announcement(moves: Str) -> Text {
-  last_response(moves.split(',').list()).cut_text(" The floors, and").0
-}
+fn announcement(moves: Str) -> Text { after(moves).cut_text(" The floors, and").0 }
 
 test "the evening counts its notes, and says who has slept on what" {
   all_answered = "1 5, 6 1, 2 3, 7 2, 3 2, 8 3, 4 5, 9 4, 5 1, 10 5, next"
@@ -220,7 +215,7 @@ test "the evening counts its notes, and says who has slept on what" {
       + `Miss Finch has slept on "On the roof." `
       + `M. Aubin has slept on "As many as will fit in the bath." `
       + `Mr Tibb has slept on "Only if it is washed."`
-  expect last_response(all_answered.split(',').list()).ends_with(
+  expect after(all_answered).ends_with(
     `15 "How many sheets would satisfy you?" (Mr Tibb, for Mrs Pruett) `
       + `16 "Where will you leave the money?" (Mrs Pruett, for Mr Tibb) `
       + `17 "How many children would you like?" (Major Blount, for Mrs Pruett) `
@@ -242,7 +237,7 @@ test "a lodger who is answered on Tuesday sends a postscript on Wednesday" {
   expect announcement("{monday}, next, 13 2, 19 5, next")
     == "WEDNESDAY EVENING. Up goes the prune mould, and down come six notes. Postscripts tonight: "
       + `Mr Tibb has slept on "Over my dead body."`
-  expect last_response("{monday}, next, 13 2, 19 5, next".split(',').list())
+  expect after("{monday}, next, 13 2, 19 5, next")
     .ends_with(`25 "Where am I to sleep?" (Mr Tibb, for Mrs Pruett)`)
 }
 
@@ -261,7 +256,7 @@ test "a fresh week forgets the last one's postscripts" {
 }
 
 test "the help explains postscripts" {
-  expect last_response(["help"]).contains(
+  expect after("help").contains(
     "gives the game away. A lodger who has an answer to Monday's question sleeps on it, and sends a "
       + "postscript the next evening. What it asks depends on what they were told. You can type:"
   )
@@ -271,7 +266,7 @@ test "a Major who is accepted at the second time of asking sleeps on that yes" {
   expect announcement("2 4, 6 2, next, 12 1, 13 2, next")
     .ends_with(`six notes. Postscripts tonight: Major Blount has slept on "Only if it is washed."`)
   expect announcement("2 4, 6 2, next, 12 5, 13 2, next").ends_with("down come five notes.")
-  expect last_response("2 4, 6 2, next, 12 1, 13 2, next, 19 5, 20 2, read 2".split(',').list())
+  expect after("2 4, 6 2, next, 12 1, 13 2, next, 19 5, 20 2, read 2")
     == "FLOOR 2, ACCORDING TO MAJOR BLOUNT "
       + `Monday. I wrote to Mrs Pruett: "May I have your hand?" `
       + `To my "May I have your hand?" Mrs Pruett replied: "Certainly not." Repulsed with losses. `
@@ -300,13 +295,8 @@ test "the Major's postscripts are read and acted on in the owner's words" {
     ),
   ]
 
-  for (moves, words) in overheard {
-    expect last_response("2 4, 6 2, next, {moves}".split(',').list()).contains(words)
-  }
+  for (moves, words) in overheard { expect after("2 4, 6 2, next, {moves}").contains(words) }
 }
-
-// The response to the last of these moves.
-fn after(moves: Str) -> Text { last_response(moves.split(',').list()) }
 
 test "a question that was stopped at the wrong floor can be rung for, and answered" {
   expect after("3 3, ring 3")
