@@ -1,3 +1,5 @@
+// Plays short games a line at a time, and checks the words that are printed. The tests are grouped
+// by subject, in the order that a player meets them.
 import ./playing { unwrapped }
 
 // Types these moves into a new game, and returns the response to the last, with its layout removed.
@@ -7,17 +9,26 @@ fn after(moves: Str) -> Text {
   unwrapped(response)
 }
 
-test "a delivery shows the note that comes back" {
-  response = after("send 1 to 5")
-  expect response.starts_with("Floor 5. Mr Tibb reads: \"When may I expect what I am owed?\"")
-  expect response.ends_with("6 \"Thursday.\" (Mr Tibb)")
+// ## The opening, the help and starting again
+
+test "the game opens with the help and Monday evening, and again goes back to that evening" {
+  opening = unwrapped(Game.new().opening())
+  monday = after("1 5, n, again")
+  expect monday.starts_with("MONDAY EVENING") and monday.ends_with(after("look"))
+  expect opening.starts_with("NOTES IN THE DUMBWAITER")
+  expect opening.ends_with("{after("help")} {monday}")
 }
 
-test "notes says where each note is" {
-  response = after("1 5, notes")
-  expect response.contains("1 \"When may I expect what I am owed?\" is with Mr Tibb.")
-  expect response.ends_with("6 \"Thursday.\" is in the lift.")
+test "help lists the commands, and the week goes on as it was" {
+  expect after("1 5, help").contains("You can type: send 2 to 1")
+  expect after("1 5, n, help, notes") == after("1 5, n, notes")
 }
+
+test "the week can be started afresh" {
+  expect after("1 5, n, n, n, again, notes") == after("notes")
+}
+
+// ## Lines that can't be obeyed
 
 test "a move that can't be made is explained" {
   expect after("1 5, 1 4") == "Mr Tibb has that note, and is keeping it."
@@ -30,65 +41,7 @@ test "no line that's typed can crash the game, or overflow the screen" (lines: L
   for line in lines { expect game.respond(line).lines().all(row => row.size <= 78) }
 }
 
-test "a lodger is overheard making sense of a question that wasn't meant for them" {
-  expect after("2 aubin")
-    .contains("my hand of pork. It is spoken for. Back comes: \"Certainly not.\"")
-}
-
-test "the player hears when a lodger finds out" {
-  response = after("2 1, 5 3, 6 2, 7 2")
-  expect response.contains(
-    "an answer to 'May I have your hand?' and it was 'Only if it is washed.'"
-  )
-  expect response.contains("Major Blount knows of a mix-up")
-}
-
-test "a reply is acted upon" {
-  expect after("5 1, 6 2")
-    .contains("That settles \"May I have your hand?\" A fair condition. I have drawn carbolic")
-}
-
-test "two floors have their own versions of one note" {
-  expect after("5 1, 6 2, read 1").contains(
-    "I was asked: \"Would you take something in kind?\" Mr Tibb means to pay me in something "
-      + "other than money. I know what his things are like. I wrote back: \"Only if it is washed.\""
-  )
-  expect after("5 1, 6 2, read 2").contains(
-    "Monday. I wrote to Mrs Pruett: \"May I have your hand?\" To my \"May I have your hand?\" "
-      + "Mrs Pruett replied: \"Only if it is washed.\" A fair condition."
-  )
-}
-
-test "a floor's version is the same whoever really wrote the note" {
-  from_the_major = after("1 2, n, 6 1, read 1")
-  from_the_cook = after("n, 6 4, 11 1, read 1")
-  expect from_the_major.contains("Mr Tibb replied: \"Eleven.\"")
-  expect from_the_major == from_the_cook
-}
-
-test "an agreement shows what each side meant" {
-  expect after("agreements") == "Nothing is agreed so far."
-  expect after("5 1, 6 2, agreements")
-    == "Major Blount and Mrs Pruett are agreed: \"Only if it is washed.\" Major Blount asked "
-      + "\"May I have your hand?\" Mrs Pruett was answering \"Would you take something in kind?\""
-  expect after("2 1, 6 2, agreements").ends_with("was, for once, answering that.")
-  expect after("n, 2 3, agreements").ends_with("Major Blount was only asking.")
-}
-
-test "a reply that's been puzzled over and repeated still means what it did" {
-  expect after("1 5, 6 3, 7 5, 8 1, agreements").ends_with("Mr Tibb was, for once, answering that.")
-}
-
-test "the wagers show how things stand" {
-  response = after("1 2, 6 4, next, 10 1, 13 4, wagers")
-  expect response.contains("[ ] Marry off the Major.")
-  expect response.contains("[x] Perfect the pudding.")
-  expect response.ends_with("Agreements at cross purposes: 1. Found out by: nobody.")
-}
-
-test "the week can be started afresh" {
-  expect after("1 5, n, n, n, again, notes") == after("notes")
-}
+// ## The floors and the lift
 
 test "look lists each floor's open questions with the latest first" {
   expect after("n, n, look").contains(
@@ -97,9 +50,10 @@ test "look lists each floor's open questions with the latest first" {
   )
 }
 
-test "help lists the commands, and the week goes on as it was" {
-  expect after("1 5, help").contains("You can type: send 2 to 1")
-  expect after("1 5, n, help, notes") == after("1 5, n, notes")
+test "notes says where each note is" {
+  response = after("1 5, notes")
+  expect response.contains("1 \"When may I expect what I am owed?\" is with Mr Tibb.")
+  expect response.ends_with("6 \"Thursday.\" is in the lift.")
 }
 
 test "an empty lift says what to do next, until Thursday" {
@@ -112,18 +66,30 @@ test "an empty lift says what to do next, until Thursday" {
   expect after(week).ends_with("The lift is empty.")
 }
 
-test "the game opens with the help and Monday evening, and again goes back to that evening" {
-  opening = unwrapped(Game.new().opening())
-  monday = after("1 5, n, again")
-  expect monday.starts_with("MONDAY EVENING") and monday.ends_with(after("look"))
-  expect opening.starts_with("NOTES IN THE DUMBWAITER")
-  expect opening.ends_with("{after("help")} {monday}")
+// ## Delivering a note
+
+test "a delivery shows the note that comes back" {
+  response = after("send 1 to 5")
+  expect response.starts_with("Floor 5. Mr Tibb reads: \"When may I expect what I am owed?\"")
+  expect response.ends_with("6 \"Thursday.\" (Mr Tibb)")
+}
+
+test "a lodger is overheard making sense of a question that wasn't meant for them" {
+  expect after("2 aubin")
+    .contains("my hand of pork. It is spoken for. Back comes: \"Certainly not.\"")
 }
 
 test "a lodger who is sent their own question doesn't answer it" {
   expect after("1 1")
     .contains(`That is just what I have been wondering myself. Back comes: "I beg your pardon?"`)
 }
+
+test "a reply is acted upon" {
+  expect after("5 1, 6 2")
+    .contains("That settles \"May I have your hand?\" A fair condition. I have drawn carbolic")
+}
+
+// ## What answers what
 
 test "'Not while Mother is alive' answers when" {
   expect after("2 5, 6 1").starts_with(
@@ -156,6 +122,23 @@ test "'As soon as it stops wobbling' and 'When the floor is dry' answer whether"
   )
 }
 
+test "a bare 'Thursday' doesn't answer whether" {
+  expect after("1 5, 6 2").starts_with(
+    `Floor 2. Major Blount reads: "Thursday." Code, evidently. Not one of ours. `
+      + `Back comes: "What do you mean, 'Thursday'?"`
+  )
+}
+
+// ## Conflicts
+
+test "the player hears when a lodger finds out" {
+  response = after("2 1, 5 3, 6 2, 7 2")
+  expect response.contains(
+    "an answer to 'May I have your hand?' and it was 'Only if it is washed.'"
+  )
+  expect response.contains("Major Blount knows of a mix-up")
+}
+
 test "a reply that answers both when and whether conflicts as any other does" {
   expect after("2 3, 6 2, 1 4, 7 2").starts_with(
     `Floor 2. Major Blount reads: "As soon as it stops wobbling." But I have had an answer to `
@@ -166,11 +149,90 @@ test "a reply that answers both when and whether conflicts as any other does" {
   )
 }
 
-test "a bare 'Thursday' doesn't answer whether" {
-  expect after("1 5, 6 2").starts_with(
-    `Floor 2. Major Blount reads: "Thursday." Code, evidently. Not one of ours. `
-      + `Back comes: "What do you mean, 'Thursday'?"`
+test "a reply that repeats the answer to one question doesn't conflict with another's" {
+  moves = "1 5, 6 1, next, 7 4, 13 1, 11 4, 14 1"
+  expect after(moves).starts_with(
+    `Floor 1. Mrs Pruett reads: "Eleven." Somebody in this house has been at the sherry. `
+      + `Back comes: "What do you mean, 'Eleven'?"`
   )
+  expect after("{moves}, agreements").starts_with(`Mrs Pruett and Mr Tibb are agreed: "Thursday."`)
+}
+
+test "words on the poster don't hide a conflict" {
+  moves = "3 2, 6 3, next, 8 5, 13 3, ring 2, 14 5, 15 3"
+  expect after(moves).starts_with(
+    `Floor 3. Miss Finch reads: "Under the bed." But I have had an answer to 'Where is my `
+      + "Gladstone?' and it was 'On the roof.' They can't both be for me. Oh, I have been reading "
+      + "other people's letters! Miss Finch knows of a mix-up, and that question is open again. "
+      + `Back comes: "First 'On the roof', and now 'Under the bed'?"`
+  )
+  expect after("{moves}, agreements")
+    == `Miss Finch and Mr Tibb are agreed: "Under the bed." Miss Finch asked "What shall I put on `
+      + `the poster?" Mr Tibb was answering "Where is the best place to kneel?"`
+  expect after("{moves}, wagers").ends_with("cross purposes: 1. Found out by: Miss Finch.")
+  expect after("{moves}, read 3").ends_with("I shall never quite trust a pudding again.")
+}
+
+test "words on the door don't hide a conflict" {
+  moves = "1 5, 6 1, next, next, 14 4, 18 1, 15 4, 19 1"
+  expect after(moves).contains(
+    "Mrs Pruett knows of a mix-up, and that question is open again. "
+      + `Back comes: "First 'Thursday', and now 'As soon as it stops wobbling'?"`
+  )
+  expect after("{moves}, agreements")
+    == `Mrs Pruett and M. Aubin are agreed: "As soon as it stops wobbling." Mrs Pruett asked "What `
+      + `shall I paint on the door?" M. Aubin was answering "When may I call upon you?"`
+}
+
+// ## Each floor's version
+
+test "two floors have their own versions of one note" {
+  expect after("5 1, 6 2, read 1").contains(
+    "I was asked: \"Would you take something in kind?\" Mr Tibb means to pay me in something "
+      + "other than money. I know what his things are like. I wrote back: \"Only if it is washed.\""
+  )
+  expect after("5 1, 6 2, read 2").contains(
+    "Monday. I wrote to Mrs Pruett: \"May I have your hand?\" To my \"May I have your hand?\" "
+      + "Mrs Pruett replied: \"Only if it is washed.\" A fair condition."
+  )
+}
+
+test "a floor's version is the same whoever really wrote the note" {
+  from_the_major = after("1 2, n, 6 1, read 1")
+  from_the_cook = after("n, 6 4, 11 1, read 1")
+  expect from_the_major.contains("Mr Tibb replied: \"Eleven.\"")
+  expect from_the_major == from_the_cook
+}
+
+// ## Agreements and wagers
+
+test "an agreement shows what each side meant" {
+  expect after("agreements") == "Nothing is agreed so far."
+  expect after("5 1, 6 2, agreements")
+    == "Major Blount and Mrs Pruett are agreed: \"Only if it is washed.\" Major Blount asked "
+      + "\"May I have your hand?\" Mrs Pruett was answering \"Would you take something in kind?\""
+  expect after("2 1, 6 2, agreements").ends_with("was, for once, answering that.")
+  expect after("n, 2 3, agreements").ends_with("Major Blount was only asking.")
+}
+
+test "a reply that's delivered to the lodger who asked isn't at cross purposes" {
+  expect after("1 5, 6 1, wagers").ends_with("cross purposes: 0. Found out by: nobody.")
+  expect after("1 5, 6 1, next, 7 4, 13 1, 11 4, 14 1, agreements")
+    == `Mrs Pruett and Mr Tibb are agreed: "Thursday." Mrs Pruett asked "When may I expect what I `
+      + `am owed?" Mr Tibb was, for once, answering that. Mrs Pruett and M. Aubin are agreed: `
+      + `"Eleven." Mrs Pruett asked "How many shillings can you spare?" M. Aubin was, for once, `
+      + "answering that."
+}
+
+test "a reply that's been puzzled over and repeated still means what it did" {
+  expect after("1 5, 6 3, 7 5, 8 1, agreements").ends_with("Mr Tibb was, for once, answering that.")
+}
+
+test "the wagers show how things stand" {
+  response = after("1 2, 6 4, next, 10 1, 13 4, wagers")
+  expect response.contains("[ ] Marry off the Major.")
+  expect response.contains("[x] Perfect the pudding.")
+  expect response.ends_with("Agreements at cross purposes: 1. Found out by: nobody.")
 }
 
 test "a question on its own poster counts towards the fifth wager, and Cook's terms say so" {
@@ -180,27 +242,13 @@ test "a question on its own poster counts towards the fifth wager, and Cook's te
   )
 }
 
-test "a postscript is replied to, fitted and agreed like any other question" {
-  expect after("5 1, 6 5, next, 12 2").starts_with(
-    `Floor 2. Major Blount reads: "When would you like it read aloud?" Somebody has got hold of `
-      + `the Riot Act. I like it after breakfast. Back comes: "Eleven."`
-  )
-  expect after("5 1, 6 5, next, 12 2, 13 5").starts_with(
-    `Floor 5. Mr Tibb reads: "Eleven." That settles "When would you like it read aloud?" A morning `
-      + "audience, while she is fresh. I have begun gargling. In the lift:"
-  )
-  expect after("5 1, 6 5, next, 12 2, 13 5, agreements").ends_with(
-    `Mr Tibb and Major Blount are agreed: "Eleven." Mr Tibb asked "When would you like it read `
-      + `aloud?" Major Blount was, for once, answering that.`
-  )
-}
+// ## Postscripts
 
-test "a postscript can be painted on a notice, puzzle its writer, and be contradicted" {
-  expect after("5 1, 6 5, next, 12 3").contains("under it: WHEN WOULD YOU LIKE IT READ ALOUD?")
-  expect after("5 1, 6 5, next, 12 5")
-    .contains(`That is just what I have been wondering myself. Back comes: "I beg your pardon?"`)
-  expect after("5 1, 6 5, next, 12 2, 13 5, 1 5, 14 5")
-    .contains("an answer to 'When would you like it read aloud?' and it was 'Eleven.'")
+test "the help explains postscripts" {
+  expect after("help").contains(
+    "gives the game away. A lodger who has an answer to Monday's question sleeps on it, and sends a "
+      + "postscript the next evening. What it asks depends on what they were told. You can type:"
+  )
 }
 
 // What's announced as the last of these moves begins an evening.
@@ -255,11 +303,27 @@ test "a fresh week forgets the last one's postscripts" {
   expect announcement("2 4, 6 2, next, again, 2 4, 6 2, next") == announcement("2 4, 6 2, next")
 }
 
-test "the help explains postscripts" {
-  expect after("help").contains(
-    "gives the game away. A lodger who has an answer to Monday's question sleeps on it, and sends a "
-      + "postscript the next evening. What it asks depends on what they were told. You can type:"
+test "a postscript is replied to, fitted and agreed like any other question" {
+  expect after("5 1, 6 5, next, 12 2").starts_with(
+    `Floor 2. Major Blount reads: "When would you like it read aloud?" Somebody has got hold of `
+      + `the Riot Act. I like it after breakfast. Back comes: "Eleven."`
   )
+  expect after("5 1, 6 5, next, 12 2, 13 5").starts_with(
+    `Floor 5. Mr Tibb reads: "Eleven." That settles "When would you like it read aloud?" A morning `
+      + "audience, while she is fresh. I have begun gargling. In the lift:"
+  )
+  expect after("5 1, 6 5, next, 12 2, 13 5, agreements").ends_with(
+    `Mr Tibb and Major Blount are agreed: "Eleven." Mr Tibb asked "When would you like it read `
+      + `aloud?" Major Blount was, for once, answering that.`
+  )
+}
+
+test "a postscript can be painted on a notice, puzzle its writer, and be contradicted" {
+  expect after("5 1, 6 5, next, 12 3").contains("under it: WHEN WOULD YOU LIKE IT READ ALOUD?")
+  expect after("5 1, 6 5, next, 12 5")
+    .contains(`That is just what I have been wondering myself. Back comes: "I beg your pardon?"`)
+  expect after("5 1, 6 5, next, 12 2, 13 5, 1 5, 14 5")
+    .contains("an answer to 'When would you like it read aloud?' and it was 'Eleven.'")
 }
 
 test "a Major who is accepted at the second time of asking sleeps on that yes" {
@@ -282,7 +346,7 @@ test "a Major who is accepted at the second time of asking sleeps on that yes" {
       + "Nothing further to report. Communications excellent throughout."
 }
 
-test "the Major's postscripts are read and acted on in the owner's words" {
+test "others misread the Major's postscripts, and he acts on their replies" {
   overheard: List<(Str, Str)> = [
     ("12 1", "Somebody wants me to take another look at his suit. I can smell it from here."),
     ("9 3, 12 3", "A gentleman wishes his suit looked over. I do so like to be asked to darn."),
@@ -296,6 +360,15 @@ test "the Major's postscripts are read and acted on in the owner's words" {
   ]
 
   for (moves, words) in overheard { expect after("2 4, 6 2, next, {moves}").contains(words) }
+}
+
+// ## The bell
+
+test "the help lists the bell, and says that it won't bring a postscript" {
+  expect after("help").contains(
+    "do the same. ring 3 Once an evening, have floor 3 send an open question again, but never a "
+      + "postscript. look See"
+  )
 }
 
 test "a question that was stopped at the wrong floor can be rung for, and answered" {
@@ -317,25 +390,6 @@ test "a question that was stopped at the wrong floor can be rung for, and answer
       + `I wrote back: "I beg your pardon?" To my "Where is my Gladstone?" Major Blount replied: `
       + `"On the roof." And he has no head for heights. I have borrowed a ladder and pinned up my `
       + "skirt. It is such a comfort to live among people who understand one."
-}
-
-test "a ring is refused for the first reason that applies, and isn't used up by that" {
-  no_floor = "Name a floor from 1 to 5, or a lodger, such as Finch."
-  expect after("ring 1") == "Mrs Pruett has nothing to send again."
-  expect after("ring 1, ring 9") == no_floor and after("ring 1, ring 9, ring") == no_floor
-
-  rung = "ring 1, ring 9, ring, 1 5, ring pruett"
-  expect after(rung).starts_with(
-    `You ring for floor 1. Mrs Pruett sends it again: "When may I expect what I am owed?" In the`
-  )
-  expect after("{rung}, 2 1, ring 2") == "Cook allows one ring an evening."
-  expect after("{rung}, 2 1, ring 2, ring 3") == "Cook allows one ring an evening."
-  expect after("{rung}, ring 9") == no_floor
-
-  expect after("1 5, next, next, next, ring 1") == "It's Thursday, and the lift has stopped."
-  expect after("1 5, next, next, ring 1, next, ring 2")
-    == "It's Thursday, and the lift has stopped."
-  expect after("next, next, next, ring") == no_floor
 }
 
 test "a ring passes over the questions that are in the lift" {
@@ -362,19 +416,29 @@ test "a reply to either note is a reply to that question" {
     .ends_with("Mrs Pruett was, for once, answering that.")
 }
 
-test "again starts with a fresh ring, and an unused one doesn't keep" {
-  expect after("1 5, ring 1, again, 1 5, ring 1") == after("1 5, ring 1")
-
-  tuesday = "1 5, ring 1, again, 1 5, 2 1, next, ring 1"
-  expect after(tuesday)
-    .ends_with(`13 "When may I expect what I am owed?" (Mrs Pruett, for Mr Tibb)`)
-  expect after("{tuesday}, ring 2") == "Cook allows one ring an evening."
-}
-
 test "a question that was rung for can go on its own poster" {
   expect after("next, 8 1, ring 3, 12 3, agreements")
     == `Miss Finch and a like-minded person are agreed: "What shall I put on the poster?" `
       + `Miss Finch asked "What shall I put on the poster?" Miss Finch was only asking.`
+}
+
+test "a ring is refused for the first reason that applies, and isn't used up by that" {
+  no_floor = "Name a floor from 1 to 5, or a lodger, such as Finch."
+  expect after("ring 1") == "Mrs Pruett has nothing to send again."
+  expect after("ring 1, ring 9") == no_floor and after("ring 1, ring 9, ring") == no_floor
+
+  rung = "ring 1, ring 9, ring, 1 5, ring pruett"
+  expect after(rung).starts_with(
+    `You ring for floor 1. Mrs Pruett sends it again: "When may I expect what I am owed?" In the`
+  )
+  expect after("{rung}, 2 1, ring 2") == "Cook allows one ring an evening."
+  expect after("{rung}, 2 1, ring 2, ring 3") == "Cook allows one ring an evening."
+  expect after("{rung}, ring 9") == no_floor
+
+  expect after("1 5, next, next, next, ring 1") == "It's Thursday, and the lift has stopped."
+  expect after("1 5, next, next, ring 1, next, ring 2")
+    == "It's Thursday, and the lift has stopped."
+  expect after("next, next, next, ring") == no_floor
 }
 
 test "a lodger whose only stopped question is a postscript says that it can't be sent twice" {
@@ -393,12 +457,16 @@ test "a lodger whose only stopped question is a postscript says that it can't be
   expect after("{stopped}, next, next, ring 3") == "It's Thursday, and the lift has stopped."
 }
 
-test "the help lists the bell, and says that it won't bring a postscript" {
-  expect after("help").contains(
-    "do the same. ring 3 Once an evening, have floor 3 send an open question again, but never a "
-      + "postscript. look See"
-  )
+test "again starts with a fresh ring, and an unused one doesn't keep" {
+  expect after("1 5, ring 1, again, 1 5, ring 1") == after("1 5, ring 1")
+
+  tuesday = "1 5, ring 1, again, 1 5, 2 1, next, ring 1"
+  expect after(tuesday)
+    .ends_with(`13 "When may I expect what I am owed?" (Mrs Pruett, for Mr Tibb)`)
+  expect after("{tuesday}, ring 2") == "Cook allows one ring an evening."
 }
+
+// ## Thursday
 
 test "a Major who is found on the roof, or asleep, isn't also kept in his room" {
   kneeling = after("2 1, 6 2, 3 2, ring 3, 8 2, 7 3, next, 9 2, 13 5, next, 17 2, next")
@@ -412,41 +480,6 @@ test "a Major who is found on the roof, or asleep, isn't also kept in his room" 
   expect sleeping.contains(
     "doesn't know when to call. He has the carnations stand by until they drop."
   )
-}
-
-test "words on the poster don't hide a conflict" {
-  moves = "3 2, 6 3, next, 8 5, 13 3, ring 2, 14 5, 15 3"
-  expect after(moves).starts_with(
-    `Floor 3. Miss Finch reads: "Under the bed." But I have had an answer to 'Where is my `
-      + "Gladstone?' and it was 'On the roof.' They can't both be for me. Oh, I have been reading "
-      + "other people's letters! Miss Finch knows of a mix-up, and that question is open again. "
-      + `Back comes: "First 'On the roof', and now 'Under the bed'?"`
-  )
-  expect after("{moves}, agreements")
-    == `Miss Finch and Mr Tibb are agreed: "Under the bed." Miss Finch asked "What shall I put on `
-      + `the poster?" Mr Tibb was answering "Where is the best place to kneel?"`
-  expect after("{moves}, wagers").ends_with("cross purposes: 1. Found out by: Miss Finch.")
-  expect after("{moves}, read 3").ends_with("I shall never quite trust a pudding again.")
-}
-
-test "words on the door don't hide a conflict" {
-  moves = "1 5, 6 1, next, next, 14 4, 18 1, 15 4, 19 1"
-  expect after(moves).contains(
-    "Mrs Pruett knows of a mix-up, and that question is open again. "
-      + `Back comes: "First 'Thursday', and now 'As soon as it stops wobbling'?"`
-  )
-  expect after("{moves}, agreements")
-    == `Mrs Pruett and M. Aubin are agreed: "As soon as it stops wobbling." Mrs Pruett asked "What `
-      + `shall I paint on the door?" M. Aubin was answering "When may I call upon you?"`
-}
-
-test "a reply that repeats the answer to one question doesn't conflict with another's" {
-  moves = "1 5, 6 1, next, 7 4, 13 1, 11 4, 14 1"
-  expect after(moves).starts_with(
-    `Floor 1. Mrs Pruett reads: "Eleven." Somebody in this house has been at the sherry. `
-      + `Back comes: "What do you mean, 'Eleven'?"`
-  )
-  expect after("{moves}, agreements").starts_with(`Mrs Pruett and Mr Tibb are agreed: "Thursday."`)
 }
 
 test "the Major can knock, or marry, while Mr Tibb's voice is still wobbling" {
@@ -465,13 +498,4 @@ test "Thursday remembers the doctor whom Mrs Pruett sent round" {
     "As Mr Tibb's mother had no doctor whatever until this week, Mrs Pruett gives her another "
       + "twenty years"
   )
-}
-
-test "a reply that's delivered to the lodger who asked isn't at cross purposes" {
-  expect after("1 5, 6 1, wagers").ends_with("cross purposes: 0. Found out by: nobody.")
-  expect after("1 5, 6 1, next, 7 4, 13 1, 11 4, 14 1, agreements")
-    == `Mrs Pruett and Mr Tibb are agreed: "Thursday." Mrs Pruett asked "When may I expect what I `
-      + `am owed?" Mr Tibb was, for once, answering that. Mrs Pruett and M. Aubin are agreed: `
-      + `"Eleven." Mrs Pruett asked "How many shillings can you spare?" M. Aubin was, for once, `
-      + "answering that."
 }
