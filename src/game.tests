@@ -9,7 +9,7 @@ fn after(moves: Str) -> Text {
   unwrapped(response)
 }
 
-// ## The opening, the help and starting again
+// ## The opening, the help, starting again and leaving
 
 test "the game opens with the help and Monday evening, and again goes back to that evening" {
   opening = unwrapped(Game.new().opening())
@@ -28,11 +28,45 @@ test "the week can be started afresh" {
   expect after("1 5, n, n, n, again, notes") == after("notes")
 }
 
-// ## Lines that can't be obeyed
+test "quit says goodbye" {
+  expect after("quit") == "You hang up your apron. Somewhere above, a bell is still ringing."
+}
+
+// ## Typing a line
+
+test "a command can be short, in capitals or blank, and can name a lodger" {
+  loose = "SEND 5 To Mrs Pruett, s 6 to floor 2, 4 m. aubin"
+  plain = "5 1, 6 2, 4 4"
+  expect after(loose).starts_with(`Floor 4. M. Aubin reads: "How many eggs would you advise?"`)
+
+  (short, long) = each(
+    ("", "look"),
+    ("l", "look"),
+    ("a", "agreements"),
+    ("w", "wagers"),
+    ("r major", "read 2"),
+    ("?", "help"),
+    ("n", "next"),
+    ("q", "quit"),
+  )
+  expect after("{loose},{short}") == after("{plain}, {long}")
+}
+
+test "a line that isn't understood gets advice, and changes nothing" {
+  expect after("prunes") == "The kitchen can't make that out. Type help for what you can do."
+  expect after(each("send", "send cake 2", "3"))
+    == "Say which note and which floor, as in: send 2 to 1"
+  expect after(each("2 6", "read")) == "Name a floor from 1 to 5, or a lodger, such as Finch."
+
+  slips = "1 5, 1 4, 0 1, 7 1, prunes, send, send cake 2, 3, 2 6, read"
+  expect after("{slips}, agreements") == "Nothing is agreed so far."
+  expect after("{slips}, notes") == after("1 5, notes")
+}
 
 test "a move that can't be made is explained" {
   expect after("1 5, 1 4") == "Mr Tibb has that note, and is keeping it."
-  expect after(each("0 1", "6 1", "-9223372036854775808 1")).starts_with("There's no note")
+  expect after(each("0 1", "6 1", "-9223372036854775808 1"))
+    == "There's no note with that number. Type look to see the lift."
   expect after("n, n, n, {each("1 5", "next")}").starts_with("It's Thursday")
 }
 
@@ -87,6 +121,13 @@ test "a lodger who is sent their own question doesn't answer it" {
 test "a reply is acted upon" {
   expect after("5 1, 6 2")
     .contains("That settles \"May I have your hand?\" A fair condition. I have drawn carbolic")
+}
+
+test "a puzzled note that goes back to the reply's writer gets that reply again" {
+  expect after("1 2, 6 4, 2 1, 7 3, 8 1").starts_with(
+    `Floor 1. Mrs Pruett reads: "What do you mean, 'Only if it is washed'?" I mean what I `
+      + `said, and that's another sheet of paper gone. Back comes: "Only if it is washed."`
+  )
 }
 
 // ## What answers what
@@ -467,6 +508,91 @@ test "again starts with a fresh ring, and an unused one doesn't keep" {
 }
 
 // ## Thursday
+
+// A week that wins every wager, and in which M. Aubin's postscript is answered.
+const winning_week = "1 2, 6 4, 2 1, 5 3, 7 5, 8 2, 3 2, 4 3, next, "
+  + "14 1, 19 4, 10 1, 13 3, 11 3, 20 5, 12 5, 21 2, next, "
+  + "15 1, 23 4, 24 4, 27 1, 28 2, 25 2, 9 3, 29 4, 22 5, 30 3, 26 2, 31 4, 18 1, 32 5, next"
+
+test "a week that wins all five wagers has every happy ending" {
+  story = after(winning_week)
+  expect story.contains(
+    "Miss Finch is on the roof, calling softly. A kipper pudding has been there for hours, "
+      + "and Gladstone has come to sit with it. She carries him off in triumph, marvelling at how "
+      + "well informed the Major is. "
+      + "M. Aubin offers his pudding to the judges of the Pudding Society. It is light, it is "
+      + "golden, and it has a very shapely ankle. He is given the gold medal, and declares that "
+      + "he owes it all to the clear advice of his neighbours. "
+      + `Mr Tibb hands Mrs Pruett a parcel. "How many?" she says, thinking of shillings. "Two, so `
+      + `that neither is lonely," says he, thinking of sheets. It is just what she was promised. `
+      + "She signs his receipt, and locks the parcel unopened in the cash box, where it will be "
+      + "the only poetry ever to hold its value. "
+      + "The moment it stops wobbling, Mrs Pruett is listening for the rent, and there comes a "
+      + `knock. "You know what I've come about," says a voice. "I should think I do," she says `
+      + `through the door, "and I've waited long enough. I'll have the lot, now, and regularly `
+      + `from here on." The Major has the banns read that Sunday. Mrs Pruett, who has never gone `
+      + "back on terms, supposes that it's one way of keeping a lodger. "
+      + `The cat on the poster who says "What shall I put on the poster?" is elected to the `
+      + `borough council. The postman reads "How many sheets would satisfy you?" on the front `
+      + "door, and goes home to think about his life. "
+      + "M. Aubin leaves his eggshells with the undertaker, to be scattered over Mr Tibb's dead "
+      + "body when convenient. "
+      + "At dinner, everybody is privately pleased at how well they've been understood."
+  )
+  expect story.contains(
+    "Agreements at cross purposes: 12. Found out by: nobody. "
+      + "You have won 5 of Cook's 5 wagers. She pays in silence, and writes to recommend you to "
+      + "the Foreign Office."
+  )
+  expect after("{winning_week}, {each("17 1", "next")}")
+    == "It's Thursday, and the lift has stopped."
+  expect after("{winning_week}, read 2").starts_with("FLOOR 2, ACCORDING TO MAJOR BLOUNT")
+}
+
+test "a stocking that isn't washed and a wrong sum are near misses" {
+  story = after(winning_week.replace("14 1,", "14 5,").replace("11 3,", "11 2,"))
+  expect story.contains(
+    "M. Aubin offers his pudding to the judges of the Pudding Society. The texture is "
+      + "sublime, but the judges can't get past what it was boiled in, or wasn't. It is Highly "
+      + "Commended, from a distance. "
+      + `Mr Tibb hands Mrs Pruett a parcel. "How many?" she says, thinking of shillings. "None `
+      + `whatever," says he, thinking of sheets. It isn't the sum that she had in mind, and she `
+      + "has always known that poets can't count. She tells him to take it away and add it up "
+      + "again."
+  )
+  expect story.contains(
+    "You have won 3 of Cook's 5 wagers. She pays up, and takes to delivering her own letters."
+  )
+}
+
+test "the cat is with the pudding, and the Major kneels in it" {
+  story = after("3 2, 6 3, next, 8 5, 13 2, next, 17 5, 19 4, next")
+  expect story.contains(
+    "Miss Finch is on the roof, calling softly. She has just missed him, she is sure. He is "
+      + "under M. Aubin's bed, gazing at a kipper pudding. "
+      + "The Major, rehearsing, goes down on one knee in something warm. The Pudding Society "
+      + "examines the knee, and finds it promising, but can't award a medal to trousers."
+  )
+}
+
+test "two lodgers who found out are both named" {
+  story = after("4 5, 6 4, 2 1, 7 2, 5 3, 8 2, 3 2, 10 3, ring 5, 11 2, 12 3, next, next, next")
+  expect story.contains("They go to it, as it can't be moved. One of them is later rescued")
+  expect story.contains(
+    "At dinner, the hatch gets a long, hard look from Major Blount and Miss Finch. One "
+      + "doesn't discuss one's letters at table, so it goes no further."
+  )
+  expect story.contains("Agreements at cross purposes: 0. Found out by: Major Blount, Miss Finch.")
+}
+
+test "one wager is a start" {
+  story = after("1 2, 6 4, 2 1, 7 3, 8 1, next, 9 4, next, next")
+  expect story.contains("[x] Perfect the pudding.")
+  expect story.contains(
+    "You have won 1 of Cook's 5 wagers. She says that it's a start, and lets you scrape the "
+      + "bowl."
+  )
+}
 
 test "a Major who is found on the roof, or asleep, isn't also kept in his room" {
   kneeling = after("2 1, 6 2, 3 2, ring 3, 8 2, 7 3, next, 9 2, 13 5, next, 17 2, next")

@@ -19,8 +19,10 @@ test "the game ends with its input, and takes no arguments" with scenarios {
     ended = run_command("", input: "next\r\nnext")
     expect ended.exit_code == 0 and ended.stdout.contains("WEDNESDAY EVENING")
     expect not run_command("", input: "quit\nnext\n").stdout.contains("TUESDAY")
-    expect run_command("prunes").exit_code == 2
     expect run_command("--help").stdout.contains("usage")
+
+    refused = run_command("prunes")
+    expect refused.exit_code == 2 and refused.stdout == "" and refused.stderr.contains("operands")
   })
 }
 
