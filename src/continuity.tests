@@ -4,20 +4,19 @@ import ./cast { Lodger }
 import ./deeds
 import ./house { House }
 import ./page { Page }
-import ./playing { house_after_week, unwrapped }
+import ./playing { house_after_week }
+import ./prose { postscript_answers, replies_to, unwrapped, words_of }
 import ./sequels
 import ./thursday
-import ./wording { Phrase, Question }
+import ./wording { Question }
 
 // `present` is the lodgers who take part, in the order that they appear.
 data Scene { text: Text, present: List<Lodger> }
 
 // Only its writer takes part in a sequel.
 fn every_sequel() -> List<Scene> {
-  Question.all.filter(question => question.is_postscript()).flat_map(question => {
-    Phrase.all
-      .filter(phrase => wording.suits(phrase, question.form))
-      .map(phrase => Scene { text: sequels.sequel(question, phrase), present: [question.asker] })
+  postscript_answers().map(((question, answer)) => {
+    Scene { text: sequels.sequel(question, answer), present: [question.asker] }
   })
 }
 
@@ -34,10 +33,6 @@ fn scenes(house: House) -> List<Scene> {
   others + all_sequels
 }
 
-fn words_of(text: Str) -> List<Text> {
-  text.lower_ascii().split_in(ascii_set(" .,!?\"")).map(word => "{word}")
-}
-
 // The text without the clauses that only look ahead to the night, or think of somebody.
 fn action(text: Str) -> Text {
   text.split(',')
@@ -45,16 +40,18 @@ fn action(text: Str) -> Text {
     .join(",")
 }
 
-// This leaves out anyone who is only named as the owner of something.
+// This leaves out anyone who is only named as the owner of something, since "Major's" is read as
+// "majors", which is nobody's name.
 fn named_in(text: Str) -> List<Lodger> {
   names = ["pruett", "major", "finch", "aubin", "tibb"]
-  words_of(action(text))
+  words_of(action(text).replace("'s", "s"))
     .filter_map(word => Lodger.all.first_where(lodger => names[Int(lodger)] == word))
 }
 
+// These are spelled as `words_of` gives them.
 const places: List<Text> = [
   "room", "bedroom", "bed", "kitchen", "cellar", "hall", "landing", "stairs", "the door",
-  "mrs pruett's door", "cupboard", "cistern", "roof", "garden", "gate", "square", "canal",
+  "mrs pruett s door", "cupboard", "cistern", "roof", "garden", "gate", "square", "canal",
   "vicarage", "on top of", "in something warm",
 ]
 
@@ -120,7 +117,7 @@ test "Thursday doesn't say that there's none of something that a lodger has seen
   // A deed isn't undone when its answer is canceled, so any of them may have been done.
   var forgotten = List<Text>()
   for question in Question.all.filter(question => question.form != :what_words) {
-    for phrase in Phrase.all.filter(phrase => wording.suits(phrase, question.form)) {
+    for phrase in replies_to(question) {
       deed = deeds.deed(question, :reply(phrase))
       if words_after(deed, ["a", "an", "some"]).any(thing => lacking.has(thing)) {
         forgotten.push(deed)

@@ -1,11 +1,7 @@
 import ./cast { Lodger }
+import ./prose { replies_to, words_of }
 
-const word_ends = ascii_set(" .,!?:'")
 const sentence_ends = ascii_set(".!?")
-
-fn words_of(text: Str) -> List<Text> {
-  text.lower_ascii().split_in(word_ends).filter(word => word != "").map(word => "{word}")
-}
 
 // The words that could only mean somebody other than this lodger.
 fn other_names(lodger: Lodger) -> List<Text> {
@@ -19,7 +15,7 @@ fn other_pronouns(lodger: Lodger) -> List<Text> {
 // A lodger believes that an answer came from whoever they meant to ask.
 test "every deed takes its answer to be from whoever was asked" {
   question = each(Question.all)
-  phrase = each(Phrase.all.filter(phrase => wording.suits(phrase, question.form)))
+  phrase = each(replies_to(question))
   text = deed(question, :reply(phrase))
   others = other_names(question.meant_for)
 

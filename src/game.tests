@@ -1,6 +1,6 @@
 // Plays short games a line at a time, and checks the words that are printed. The tests are grouped
 // by subject, in the order that a player meets them.
-import ./playing { unwrapped }
+import ./prose { unwrapped }
 
 // Types these moves into a new game, and returns the response to the last, with its layout removed.
 fn after(moves: Str) -> Text {

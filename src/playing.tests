@@ -2,6 +2,7 @@
 import random
 import ./cast { Lodger }
 import ./house { House, NoteId }
+import ./prose { replies_to }
 import ./wording { Phrase, Question }
 
 pub type Move = deliver(NoteId, Lodger) | ring(Lodger) | next_day
@@ -20,7 +21,7 @@ pub type Schemer { rng: random.Rng, wanted: List<Phrase> }
 pub fn Schemer.new(seed: Int) -> Schemer {
   var rng = random.new(seed), wanted = List<Phrase>()
   for question in Question.all {
-    replies = Phrase.all.filter(phrase => wording.suits(phrase, question.form))
+    replies = replies_to(question)
     wanted.push(replies[rng.below(replies.size)])
   }
 
@@ -194,6 +195,3 @@ pub fn house_after(moves: Str) -> House {
 
   house
 }
-
-// The words of a page, with its layout removed.
-pub fn unwrapped(text: Str) -> Text { text.words().filter(word => word != "|").join(" ") }

@@ -3,7 +3,8 @@
 import ./cast { Lodger }
 import ./game { Game }
 import ./house { House, Note }
-import ./playing { Move, unwrapped }
+import ./playing { Move }
+import ./prose { unwrapped }
 import ./wagers { Wager }
 
 fn typed(move: Move) -> Text {

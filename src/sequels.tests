@@ -1,19 +1,7 @@
 import ./cast { Lodger }
 import ./deeds
+import ./prose { postscript_answers, words_of }
 import ./readings
-
-// Every postscript, with each reply that could answer it.
-fn answers() -> List<(Question, Phrase)> {
-  Question.all.filter(question => question.is_postscript()).flat_map(question => {
-    Phrase.all
-      .filter(phrase => wording.suits(phrase, question.form))
-      .map(phrase => (question, phrase))
-  })
-}
-
-fn words_of(text: Str) -> List<Text> {
-  text.lower_ascii().split_in(ascii_set(" .,!?'")).map(word => "{word}")
-}
 
 table key_word(answer: Phrase) -> Str {
   :dead_body => "dead body"
@@ -25,7 +13,7 @@ table key_word(answer: Phrase) -> Str {
 
 test "each answer has a sentence or two of its own, in which the writer acts on those words" {
   var seen = Set<Text>()
-  for (question, answer) in answers() {
+  for (question, answer) in postscript_answers() {
     text = sequel(question, answer)
     expect seen.add(text)
     expect text.ends_with(".") and text.replace("M. Aubin", "Aubin").count(".") <= 2
@@ -35,7 +23,7 @@ test "each answer has a sentence or two of its own, in which the writer acts on 
 }
 
 test "no sequel touches what the other scenes decide" {
-  (question, answer) = each(answers())
+  (question, answer) = each(postscript_answers())
   decided = words_of(
     "cat gladstone pudding medal judges rent receipt parcel cistern banns married wedding knock "
       + "knocks kneels stairs carnations dinner"
@@ -44,7 +32,7 @@ test "no sequel touches what the other scenes decide" {
 }
 
 test "nothing that's said of a postscript hints at a mix-up" {
-  (question, answer) = each(answers())
+  (question, answer) = each(postscript_answers())
   telltales = words_of(
     "lift hatch dumbwaiter note notes letter letters wrong mistake mistaken muddle mix-up crossed "
       + "misunderstood tampered delivered"

@@ -4,7 +4,8 @@ import ./cast { Lodger }
 import ./house { House }
 import ./kitchen
 import ./page { Page }
-import ./playing { unwrapped }
+import ./playing
+import ./prose { unwrapped, words_of }
 import ./wording { Question }
 
 // The words of the answer that stands, in lower case, or "" if there's none.
@@ -18,7 +19,7 @@ fn is_same(house: House, first: Question, second: Question) -> Bool {
 }
 
 fn has_word(house: House, question: Question, word: Str) -> Bool {
-  told(house, question).split_in(ascii_set(" ,.")).has(word)
+  words_of(told(house, question)).has(word)
 }
 
 fn has_yes(house: House, question: Question) -> Bool {

@@ -1,5 +1,6 @@
 import ./cast { Lodger }
-import ./playing { house_after, house_after_week, perfect_week, unwrapped }
+import ./playing { house_after, house_after_week, perfect_week }
+import ./prose { postscript_answers, unwrapped }
 
 fn story(house: House) -> Text {
   var page = Page.new()
@@ -173,11 +174,7 @@ test "the story of any week has the endings that its agreements and wagers call 
 }
 
 test "each postscript whose answer stands has its sequel just before dinner, and no other does" {
-  every_sequel = Question.all.filter(question => question.is_postscript()).flat_map(question => {
-    Phrase.all
-      .filter(phrase => wording.suits(phrase, question.form))
-      .map(phrase => sequels.sequel(question, phrase))
-  })
+  every_sequel = postscript_answers().map(((question, answer)) => sequels.sequel(question, answer))
 
   var seen = Set<Text>()
   for seed in 0..600 {

@@ -1,6 +1,7 @@
 import random
 import ./house { House }
-import ./playing { house_after, unwrapped }
+import ./playing { house_after }
+import ./prose { unwrapped }
 
 fn version(house: House, lodger: Lodger) -> Text {
   var page = Page.new()
