@@ -1,4 +1,5 @@
 // Checks the house against a plain model of the spec, which works on the words of the notes.
+import ./agreed { is_yes }
 import ./cast { Day, Lodger }
 import ./house { House, Note, Refusal }
 import ./playing
@@ -64,10 +65,6 @@ fn Model.receive(edit self, note: Str) -> Bool {
   }
 
   false
-}
-
-fn is_yes(answer: Str) -> Bool {
-  ["Yes", "Only if", "When the", "As soon"].any(opening => answer.starts_with(opening))
 }
 
 fn Model.belief(self, question: Str) -> Text? {

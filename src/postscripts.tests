@@ -1,5 +1,5 @@
 // A lodger who has asked Monday's question, and had these replies.
-fn told(lodger: Lodger, replies: [Phrase]) -> Mind {
+fn mind_after(lodger: Lodger, replies: [Phrase]) -> Mind {
   var mind = Mind.new(lodger)
   question = Question.all.first_where(each => each.asker == lodger and each.day == :monday)
   mind.ask(question else panic("everybody asks something on Monday"), :monday)
@@ -24,16 +24,16 @@ test "every answer to a Monday question calls for the postscript that goes with 
   // Any other reply leaves the question open, and calls for nothing.
   lodger = each(Lodger.all)
   phrase = each(Phrase.all)
-  expect unsent(told(lodger, [phrase]))
+  expect unsent(mind_after(lodger, [phrase]))
     == rows.first_where(row => row.0 == lodger and row.1.has(phrase))?.2
 }
 
 test "an answer that a conflict has canceled calls for nothing" {
-  expect unsent(told(:pruett, [:mother, :thursday])) is none
+  expect unsent(mind_after(:pruett, [:mother, :thursday])) is none
 }
 
 test "a postscript isn't sent twice, but a changed belief can call for the other" {
-  var pruett = told(:pruett, [:midnight])
+  var pruett = mind_after(:pruett, [:midnight])
   pruett.ask(:money, :tuesday)
   expect unsent(pruett) is none
 
@@ -47,7 +47,7 @@ test "a postscript isn't sent twice, but a changed belief can call for the other
 test "the Major sleeps on a second answer only if it's a yes of some sort" {
   refusal = each(Phrase.no, Phrase.dead_body, Phrase.mother)
   second = each(Phrase.all.filter(phrase => wording.suits(phrase, :whether)))
-  var major = told(:blount, [refusal])
+  var major = mind_after(:blount, [refusal])
   major.ask(:appeal, :tuesday)
   _ = major.receive(:reply(second))
   expect major.reply_to(:hand) == refusal

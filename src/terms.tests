@@ -1,5 +1,6 @@
 // Cook judges by the terms that she prints. These tests read her terms off the screen as a player
 // would, judge the week by those words alone, and compare that with her ticks.
+import ./agreed { is_same, is_yes, told }
 import ./cast { Lodger }
 import ./house { House }
 import ./kitchen
@@ -8,34 +9,20 @@ import ./playing
 import ./prose { unwrapped, words_of }
 import ./wording { Question }
 
-// The words of the answer that stands, in lower case, or "" if there's none.
-fn told(house: House, question: Question) -> Text {
-  agreement = house.agreements.first_where(each => each.question == question) else return ""
-  agreement.note.wording.words().lower_ascii()
-}
-
-fn is_same(house: House, first: Question, second: Question) -> Bool {
-  told(house, first) != "" and told(house, first) == told(house, second)
-}
-
 fn has_word(house: House, question: Question, word: Str) -> Bool {
   words_of(told(house, question)).has(word)
-}
-
-fn has_yes(house: House, question: Question) -> Bool {
-  ["yes", "only if", "when the", "as soon"].any(start => told(house, question).starts_with(start))
 }
 
 // Whether a demand is met, going by what its words say. If Cook's words change, say here what the
 // new ones mean, without looking at how she judges.
 fn is_met(demand: Str, house: House) -> Bool {
   match demand {
-    "He needs a yes of some sort" => has_yes(house, :hand) or has_yes(house, :appeal)
+    "He needs a yes of some sort" => is_yes(told(house, :hand)) or is_yes(told(house, :appeal))
     "must call at the very time when Mrs Pruett expects her rent" =>
-      is_same(house, :call, :rent_day) and not told(house, :call).starts_with("not while")
+      is_same(house, :call, :rent_day) and not told(house, :call).starts_with("Not while")
     "Miss Finch must look wherever M. Aubin leaves his kipper pudding" =>
       is_same(house, :gladstone, :cool)
-    "Mr Tibb needs a yes of some sort to paying in kind" => has_yes(house, :in_kind)
+    "Mr Tibb needs a yes of some sort to paying in kind" => is_yes(told(house, :in_kind))
     "must write as many sheets as Mrs Pruett expects shillings" =>
       is_same(house, :verses, :shillings)
     "the Major mustn't kneel in it" =>

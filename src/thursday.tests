@@ -1,3 +1,4 @@
+import ./agreed { is_same, is_yes, told }
 import ./cast { Lodger }
 import ./playing { house_after, house_after_week, perfect_week }
 import ./prose { postscript_answers, unwrapped }
@@ -10,11 +11,11 @@ fn story(house: House) -> Text {
 }
 
 fn expect_story_agrees_with_wagers(house: House) {
-  told = story(house)
-  expect told.contains("banns") == Wager.wedding.is_won(house)
-  expect told.contains("in triumph") == Wager.cat.is_won(house)
-  expect told.contains("signs his receipt") == Wager.rent.is_won(house)
-  expect told.contains("gold medal") == Wager.pudding.is_won(house)
+  text = story(house)
+  expect text.contains("banns") == Wager.wedding.is_won(house)
+  expect text.contains("in triumph") == Wager.cat.is_won(house)
+  expect text.contains("signs his receipt") == Wager.rent.is_won(house)
+  expect text.contains("gold medal") == Wager.pudding.is_won(house)
 }
 
 test "a perfect week has every happy ending" {
@@ -43,20 +44,6 @@ test "an accepted Major doesn't knock while Mother is alive, whenever the rent i
   expect wedding(house_after(moves))
     == "The Major has been accepted, but mayn't call while Mother is alive. He counts the "
       + "biscuit, reads the obituaries twice, and prays for snow."
-}
-
-// The words of the answer that stands, or "" if there's none. This reads the agreements, so that it
-// shares nothing with the scenes or the wagers.
-fn told(house: House, question: Question) -> Text {
-  house.agreements.first_where(each => each.question == question)?.note.wording.words() else ""
-}
-
-fn is_same(house: House, first: Question, second: Question) -> Bool {
-  told(house, first) != "" and told(house, first) == told(house, second)
-}
-
-fn is_yes(words: Str) -> Bool {
-  ["Yes", "Only if", "When the", "As soon"].any(opening => words.starts_with(opening))
 }
 
 fn is_knelt_in(house: House, question: Question) -> Bool {
