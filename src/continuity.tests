@@ -4,7 +4,7 @@ import ./cast { Lodger }
 import ./deeds
 import ./house { House }
 import ./page { Page }
-import ./playing { house_after_week }
+import ./playing { mixed_weeks }
 import ./prose { postscript_answers, replies_to, unwrapped, words_of }
 import ./sequels
 import ./thursday
@@ -79,8 +79,8 @@ fn place_kept(scene: Scene) -> Text? {
 
 test "no scene keeps a lodger in one place when another puts them somewhere else" {
   var kept = Set<(Lodger, Text)>()
-  for seed in 0..1000 {
-    thursday_scenes = scenes(house_after_week(seed))
+  for week in mixed_weeks(1000) {
+    thursday_scenes = scenes(week.house)
     for scene in thursday_scenes {
       place = place_kept(scene) else continue
       lodger = scene.present[0]
@@ -106,9 +106,7 @@ fn words_after(text: Str, openings: [Str]) -> List<Text> {
 
 test "Thursday doesn't say that there's none of something that a lodger has seen to" {
   var told = Set<Text>(), lacking = Set<Text>()
-  for seed in 0..1000 {
-    told.extend(scenes(house_after_week(seed)).map(scene => scene.text))
-  }
+  for week in mixed_weeks(1000) { told.extend(scenes(week.house).map(scene => scene.text)) }
 
   for text in told {
     lacking.extend(words_after(text, ["has no", "have no", "is no", "are no", "and no"]))

@@ -2,8 +2,8 @@
 import ./agreed { is_yes }
 import ./cast { Day, Lodger }
 import ./house { House, Note, Refusal }
-import ./playing
 import ./mind { Mind }
+import ./playing { Style, weeks }
 import ./wording { Phrase, Question }
 
 fn is_notice(question: Str) -> Bool { question.starts_with("What") }
@@ -158,20 +158,12 @@ fn expect_ring(edit house: House, lodger: Lodger, model: Model, has_rung: Bool) 
   none
 }
 
-fn week(seed: Int) -> List<playing.Move> {
-  match seed {
-    0..=599 => playing.week(seed)
-    600..=899 => playing.meddling_week(seed)
-    else => playing.ringing_week(seed)
-  }
-}
-
 test "every lodger agrees with the model in 300 each of random, scheming, meddling and ringing weeks" {
   var discoveries = 0, asked = Set<Text>(), changes_of_mind = Set<Lodger>(), rung_for = Set<Text>()
-  for seed in 0..1200 {
+  for week in Style.all.flat_map(style => weeks(300, style)) {
     var house = House.new(), models = List.filled(5, Model {}), has_rung = false
     expect written(house.notes) == ask_todays_questions(:monday, edit models)
-    for move in week(seed) {
+    for move in week.moves {
       match move {
         :next_day => {
           earlier = house.notes.size
@@ -195,7 +187,7 @@ test "every lodger agrees with the model in 300 each of random, scheming, meddli
       expect_same(house, models)
     }
 
-    if seed < 600 and seed % 2 == 0 { discoveries += models.count(model => model.knows_of_mix_up) }
+    if week.style == :at_random { discoveries += models.count(model => model.knows_of_mix_up) }
     for model in models { asked.extend(model.asked) }
     changes_of_mind.extend(Lodger.all.filter(lodger => models[Int(lodger)].asked.size == 5))
   }

@@ -7,6 +7,83 @@ import ./wording { Phrase, Question }
 
 pub type Move = deliver(NoteId, Lodger) | ring(Lodger) | next_day
 
+// A ring may be refused, but no other move is.
+pub fn play(edit house: House, move: Move) {
+  match move {
+    :deliver(id, reader) => _ = house.deliver(id, reader)
+    :ring(lodger) => _ = house.ring(lodger) catch _ { return }
+    :next_day => house.next_day()
+  }
+}
+
+// ## Weeks that are written out
+
+// A week that wins every wager, as "note floor" or "next", up to Wednesday night.
+pub const perfect_week = "1 2, 6 4, 2 1, 5 3, 7 5, 8 2, 3 2, 4 3, next, "
+  + "14 1, 19 4, 10 1, 13 3, 11 3, 20 5, 12 5, 21 2, next, "
+  + "15 1, 23 4, 24 4, 27 1, 28 2, 25 2, 29 3, 9 4, 22 5, 30 3"
+
+// The Major is refused, is accepted at the second time of asking, and is to call on rent day.
+pub const second_chance = "2 4, 6 2, 1 5, 7 1, next, 10 3, 14 3, 15 2, next, 17 5, 22 2"
+
+pub fn house_after(moves: Str) -> House {
+  var house = House.new()
+  for move in moves.split(',') {
+    match move.words().filter_map(word => word.to_int()) {
+      [note, floor] => _ = house.deliver(note - 1, Lodger.all[floor - 1])
+      else => house.next_day()
+    }
+  }
+
+  house
+}
+
+// ## Weeks that are generated
+
+pub type Style =
+  | at_random  // makes any legal move
+  | scheming   // plays to win the wagers
+  | meddling   // changes people's minds about Monday, which the other styles hardly ever do
+  | ringing    // plays at random or meddles, and rings far more often than Cook allows
+
+// The moves of a whole week, and the house as they leave it on Thursday.
+pub data Week { style: Style, moves: List<Move>, house: House }
+
+// The same weeks every time, so that a failure repeats.
+pub fn weeks(count: Int, style: Style) -> List<Week> {
+  List.filled_by(count, seed => week(style, seed))
+}
+
+// Half are played at random and half to win, which between them reach every ending.
+pub fn mixed_weeks(count: Int) -> List<Week> {
+  weeks(count / 2, :at_random) + weeks(count / 2, :scheming)
+}
+
+fn week(style: Style, seed: Int) -> Week {
+  var rng = random.new(seed), schemer = Schemer.new(seed)
+  var house = House.new(), moves = List<Move>()
+  meddles_between_rings = seed % 2 == 1
+  while not house.is_over() {
+    move = match style {
+      :at_random => random_move(house, edit rng)
+      :scheming => schemer.move(house)
+      :meddling => meddling_move(house, edit rng)
+      :ringing if rng.below(5) == 0 => random_ring(edit rng)
+      :ringing if meddles_between_rings => meddling_move(house, edit rng)
+      :ringing => random_move(house, edit rng)
+    }
+
+    play(edit house, move)
+    moves.push(move)
+  }
+
+  // The bell is tried on Thursday too, when it has to be refused.
+  if style == :ringing { moves.push(random_ring(edit rng)) }
+  Week { style, moves, house }
+}
+
+pub fn random_ring(edit rng: random.Rng) -> Move { :ring(Lodger.all[rng.below(5)]) }
+
 // A legal move. Days are long enough for most questions to be answered, and some contradicted.
 pub fn random_move(house: House, edit rng: random.Rng) -> Move {
   id = rng.choice(house.in_lift()) else return :next_day
@@ -16,9 +93,9 @@ pub fn random_move(house: House, edit rng: random.Rng) -> Move {
 
 // A player who is after one reply for each question, and slips now and then. Random moves seldom
 // win a wager, so these weeks are the ones that reach the happy endings and the near misses.
-pub type Schemer { rng: random.Rng, wanted: List<Phrase> }
+type Schemer { rng: random.Rng, wanted: List<Phrase> }
 
-pub fn Schemer.new(seed: Int) -> Schemer {
+fn Schemer.new(seed: Int) -> Schemer {
   var rng = random.new(seed), wanted = List<Phrase>()
   for question in Question.all {
     replies = replies_to(question)
@@ -47,7 +124,7 @@ pub fn Schemer.new(seed: Int) -> Schemer {
   Schemer { rng, wanted }
 }
 
-pub fn Schemer.move(edit self, house: House) -> Move {
+fn Schemer.move(edit self, house: House) -> Move {
   if @rng.below(15) == 0 { return random_move(house, edit @rng) }
   var helpful = List<Move>()
   for id in house.in_lift() {
@@ -97,31 +174,7 @@ fn Schemer.is_short_of(self, house: House, phrase: Phrase) -> Bool {
   needed > house.in_lift().count(id => house.notes[id].wording == :reply(phrase))
 }
 
-// The moves of a whole week, up to Thursday. Even seeds play at random, and odd ones scheme.
-pub fn week(seed: Int) -> List<Move> {
-  var rng = random.new(seed), schemer = Schemer.new(seed)
-  var house = House.new(), moves = List<Move>()
-  while not house.is_over() {
-    move = if seed % 2 == 0 { random_move(house, edit rng) } else { schemer.move(house) }
-    play(edit house, move)
-    moves.push(move)
-  }
-
-  moves
-}
-
-// A week spent changing people's minds about Monday, which the other weeks hardly ever do.
-pub fn meddling_week(seed: Int) -> List<Move> {
-  var rng = random.new(seed), house = House.new(), moves = List<Move>()
-  while not house.is_over() {
-    move = meddling_move(house, edit rng)
-    play(edit house, move)
-    moves.push(move)
-  }
-
-  moves
-}
-
+// Aims at changing people's minds about Monday.
 fn meddling_move(house: House, edit rng: random.Rng) -> Move {
   var best = List<Move>(), useful = List<Move>()
   for id in house.in_lift() {
@@ -140,58 +193,4 @@ fn meddling_move(house: House, edit rng: random.Rng) -> Move {
   if rng.below(40) == 0 { return :next_day }
   if rng.below(3) > 0 and rng.choice(best) is some(move) { return move }
   rng.choice(useful) else :next_day
-}
-
-// A random or a meddling week, in which the bell is rung far more often than Cook allows.
-pub fn ringing_week(seed: Int) -> List<Move> {
-  var rng = random.new(seed), house = House.new(), moves = List<Move>()
-  while not house.is_over() {
-    move = if rng.below(5) == 0 {
-      Move.ring(Lodger.all[rng.below(5)])
-    } else if seed % 2 == 0 {
-      random_move(house, edit rng)
-    } else {
-      meddling_move(house, edit rng)
-    }
-
-    play(edit house, move)
-    moves.push(move)
-  }
-
-  moves + [Move.ring(Lodger.all[rng.below(5)])]
-}
-
-// A ring may be refused, but no other move is.
-pub fn play(edit house: House, move: Move) {
-  match move {
-    :deliver(id, reader) => _ = house.deliver(id, reader)
-    :ring(lodger) => _ = house.ring(lodger) catch _ { return }
-    :next_day => house.next_day()
-  }
-}
-
-pub fn house_after_week(seed: Int) -> House {
-  var house = House.new()
-  for move in week(seed) { play(edit house, move) }
-  house
-}
-
-// A week that wins every wager, as "note floor" or "next", up to Wednesday night.
-pub const perfect_week = "1 2, 6 4, 2 1, 5 3, 7 5, 8 2, 3 2, 4 3, next, "
-  + "14 1, 19 4, 10 1, 13 3, 11 3, 20 5, 12 5, 21 2, next, "
-  + "15 1, 23 4, 24 4, 27 1, 28 2, 25 2, 29 3, 9 4, 22 5, 30 3"
-
-// The Major is refused, is accepted at the second time of asking, and is to call on rent day.
-pub const second_chance = "2 4, 6 2, 1 5, 7 1, next, 10 3, 14 3, 15 2, next, 17 5, 22 2"
-
-pub fn house_after(moves: Str) -> House {
-  var house = House.new()
-  for move in moves.split(',') {
-    match move.words().filter_map(word => word.to_int()) {
-      [note, floor] => _ = house.deliver(note - 1, Lodger.all[floor - 1])
-      else => house.next_day()
-    }
-  }
-
-  house
 }

@@ -3,7 +3,7 @@
 import ./cast { Lodger }
 import ./game { Game }
 import ./house { House, Note }
-import ./playing { Move }
+import ./playing { Move, mixed_weeks, weeks }
 import ./prose { unwrapped }
 import ./wagers { Wager }
 
@@ -114,9 +114,9 @@ fn shown(edit game: Game, line: Str) -> Text {
 }
 
 test "what the player is shown is how the house stands, after every move" {
-  for seed in 0..80 {
+  for week in mixed_weeks(60) + weeks(20, :ringing) {
     var game = Game.new(), house = House.new()
-    for move in if seed < 60 { playing.week(seed) } else { playing.ringing_week(seed) } {
+    for move in week.moves {
       _ = shown(edit game, typed(move))
       playing.play(edit house, move)
       expect shown(edit game, "look") == "{floors(house)} {lift(house)}"
@@ -132,9 +132,9 @@ test "what the player is shown is how the house stands, after every move" {
 }
 
 test "each move is reported as it happened" {
-  for seed in 0..300 {
+  for week in mixed_weeks(200) + weeks(100, :meddling) {
     var game = Game.new(), house = House.new()
-    for move in if seed < 200 { playing.week(seed) } else { playing.meddling_week(seed) } {
+    for move in week.moves {
       report = shown(edit game, typed(move))
       :deliver(id, reader) = move else {
         earlier = house.notes.size
@@ -168,9 +168,9 @@ test "each move is reported as it happened" {
 
 test "a ring prints its note and the lift, or one refusal, and changes nobody's version" {
   var refusals = Set<Text>()
-  for seed in 0..40 {
+  for week in weeks(40, :ringing) {
     var game = Game.new(), house = House.new()
-    for move in playing.ringing_week(seed) {
+    for move in week.moves {
       before = copy game
       earlier = house.notes.size
       report = shown(edit game, typed(move))

@@ -5,7 +5,7 @@ import ./cast { Lodger }
 import ./house { House }
 import ./kitchen
 import ./page { Page }
-import ./playing
+import ./playing { house_after, mixed_weeks, second_chance }
 import ./prose { unwrapped, words_of }
 import ./wording { Question }
 
@@ -73,10 +73,11 @@ fn printed_wagers(house: House) -> List<PrintedWager> {
 }
 
 test "Cook ticks a wager just when all that its printed terms demand is met" {
-  // None of the 400 weeks has both Mrs Pruett and an accepted Major waiting on Mother.
-  var houses = List.filled_by(400, seed => playing.house_after_week(seed))
-  houses.push(playing.house_after("2 5, 6 1, 5 3, 7 2, next, next, 11 5, 20 2"))
-  houses.push(playing.house_after(playing.second_chance))
+  // Generated weeks seldom have both Mrs Pruett and an accepted Major waiting on Mother, or a
+  // wedding at the second time of asking, so those two are written out.
+  var houses = mixed_weeks(400).map(week => week.house)
+  houses.push(house_after("2 5, 6 1, 5 3, 7 2, next, next, 11 5, 20 2"))
+  houses.push(house_after(second_chance))
 
   var deciding = Set<Text>()
   for house in houses {

@@ -1,6 +1,6 @@
 import ./agreed { is_same, is_yes, told }
 import ./cast { Lodger }
-import ./playing { house_after, house_after_week, perfect_week }
+import ./playing { house_after, mixed_weeks, perfect_week, weeks }
 import ./prose { postscript_answers, unwrapped }
 
 fn story(house: House) -> Text {
@@ -147,8 +147,8 @@ fn given(house: House, question: Question) -> Phrase {
 
 test "the story of any week has the endings that its agreements and wagers call for" {
   var seen = Set<Ending>()
-  for seed in 0..1000 {
-    house = house_after_week(seed)
+  for week in mixed_weeks(1000) {
+    house = week.house
     text = story(house)
     due = endings(house)
     expect Ending.all.filter(ending => text.contains(ending.words)) == due
@@ -164,12 +164,8 @@ test "each postscript whose answer stands has its sequel just before dinner, and
   every_sequel = postscript_answers().map(((question, answer)) => sequels.sequel(question, answer))
 
   var seen = Set<Text>()
-  for seed in 0..600 {
-    var house = House.new()
-    for move in if seed < 400 { playing.week(seed) } else { playing.meddling_week(seed) } {
-      playing.play(edit house, move)
-    }
-
+  for week in mixed_weeks(1000) + weeks(200, :meddling) {
+    house = week.house
     due = Question.all
       .filter(question => question.is_postscript() and told(house, question) != "")
       .map(question => sequels.sequel(question, given(house, question)))
@@ -196,7 +192,7 @@ test "Cook pays for the wagers that were won, and has an opinion to match" {
   var seen = Set<Int>()
 
   // A schemer seldom wins all five.
-  for house in List.filled_by(400, seed => house_after_week(seed)) + [house_after(perfect_week)] {
+  for house in mixed_weeks(400).map(week => week.house) + [house_after(perfect_week)] {
     won = Wager.all.count(wager => wager.is_won(house))
     expect story(house).contains("You have won {won} of Cook's 5 wagers.")
     expect story(house).contains(opinions[won])
@@ -263,8 +259,8 @@ fn denies_an_answer(scene: Str) -> Bool {
 
 test "no scene says that a lodger went unanswered when they didn't" {
   var reopened = Set<Question>()
-  for seed in 0..1000 {
-    house = house_after_week(seed)
+  for week in mixed_weeks(1000) {
+    house = week.house
     scenes: List<(Text, List<Question>)> = [
       (cat(house), [:gladstone]),
       (pudding(house), [:eggs, :stocking]),

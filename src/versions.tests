@@ -1,6 +1,6 @@
 import random
 import ./house { House }
-import ./playing { house_after }
+import ./playing { house_after, mixed_weeks }
 import ./prose { unwrapped }
 
 fn version(house: House, lodger: Lodger) -> Text {
@@ -38,9 +38,9 @@ fn quotations(text: Str) -> List<Text> {
 
 // This watches the hatch, and doesn't read the diaries.
 test "a version quotes just what its floor sent and received, in order" {
-  for seed in 0..100 {
+  for week in mixed_weeks(100) {
     var house = House.new(), logs = List.filled(5, List<Text>()), logged = 0
-    for move in playing.week(seed) {
+    for move in week.moves {
       for note in house.notes[logged..] { logs[Int(note.writer)].push(note.wording.words()) }
       logged = house.notes.size
       for lodger in Lodger.all {
@@ -72,8 +72,8 @@ table tone(lodger: Lodger) -> (Str, Str, Str) {
 
 test "a lodger speaks of a mix-up after a conflicting note, and never without one" {
   var seen = Set<(Lodger, Bool)>()
-  for seed in 0..200 {
-    house = playing.house_after_week(seed)
+  for week in mixed_weeks(200) {
+    house = week.house
     for lodger in Lodger.all {
       (content, doubtful, discovered) = tone(lodger)
       text = unwrapped(version(house, lodger))

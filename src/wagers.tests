@@ -1,5 +1,5 @@
 import random
-import ./playing { house_after, house_after_week, perfect_week, second_chance }
+import ./playing { house_after, perfect_week, second_chance, weeks }
 
 fn won(house: House) -> List<Wager> { Wager.all.filter(wager => wager.is_won(house)) }
 
@@ -34,11 +34,12 @@ test "an honest lift settles every question, and wins nothing" {
 test "an honest lift wins nothing, in whatever order it delivers, and whenever it rings" {
   var crossed_weeks = 0, rings = 0
   for seed in 0..600 {
+    uses_the_bell = seed >= 300
     var rng = random.new(seed), house = House.new(), owed_to = Map<Int, Lodger>()
     while not house.is_over() {
-      if seed >= 300 and rng.below(3) == 0 {
+      if uses_the_bell and rng.below(3) == 0 {
         earlier = house.notes.size
-        playing.play(edit house, :ring(Lodger.all[rng.below(5)]))
+        playing.play(edit house, playing.random_ring(edit rng))
         rings += house.notes.size - earlier
       }
 
@@ -130,6 +131,8 @@ test "a second refusal, or a second yes that's been canceled, wins no wedding" {
 expect Phrase.all.filter(names_a_time) == [:floor_dry, :eleven, :midnight, :wobbling, :thursday]
 
 test "scheming wins each wager often, and loses it often" {
-  weeks = List.filled_by(200, at => won(house_after_week(2 * at + 1)))
-  for wager in Wager.all { expect 40 <= weeks.count(wagers => wagers.has(wager)) <= 160 }
+  winnings = weeks(200, :scheming).map(week => won(week.house))
+  for wager in Wager.all {
+    expect 40 <= winnings.count(wagers => wagers.has(wager)) <= 160
+  }
 }
