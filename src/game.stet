@@ -25,7 +25,7 @@ pub fn Game.opening(self) -> Text {
 }
 
 // What a command does to the house. Only `send`, `ring`, `next` and `again` do anything.
-spec fn house_after(before: House, order: Command) -> House {
+spec fn after_obeying(before: House, order: Command) -> House {
   var house = before
   match order {
     :send(number, reader) => if number >= 1 {
@@ -53,7 +53,7 @@ pub fn Game.respond(edit self, line: Str) -> Text {
 
   // A line does just what its command says, and one that isn't understood does nothing.
   claim if command.parse(line) returns order {
-    identical(@house, house_after(old @house, order))
+    identical(@house, after_obeying(old @house, order))
       and @has_quit == (old @has_quit or order == :quit)
   } else {
     identical(self, old self)
@@ -76,7 +76,7 @@ pub fn Game.respond(edit self, line: Str) -> Text {
 }
 
 fn Game.obey(edit self, edit page: Page, order: Command) {
-  claim identical(@house, house_after(old @house, order))
+  claim identical(@house, after_obeying(old @house, order))
   claim @has_quit == (old @has_quit or order == :quit)
   claim if order is :read_version(lodger) {
     succeeds and page == with_version(old page, @house.mind(lodger))

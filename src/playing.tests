@@ -1,7 +1,8 @@
 // Helpers for tests that play whole weeks.
 import random
 import ./cast { Lodger }
-import ./house { House, NoteId }
+import ./command { Mistake }
+import ./house { House, NoteId, Refusal }
 import ./prose { replies_to }
 import ./wording { Phrase, Question }
 
@@ -18,7 +19,7 @@ pub fn play(edit house: House, move: Move) {
 
 // ## Weeks that are written out
 
-// A week that wins every wager, as "note floor" or "next", up to Wednesday night.
+// A week that wins every wager, up to Wednesday night.
 pub const perfect_week = "1 2, 6 4, 2 1, 5 3, 7 5, 8 2, 3 2, 4 3, next, "
   + "14 1, 19 4, 10 1, 13 3, 11 3, 20 5, 12 5, 21 2, next, "
   + "15 1, 23 4, 24 4, 27 1, 28 2, 25 2, 29 3, 9 4, 22 5, 30 3"
@@ -26,16 +27,29 @@ pub const perfect_week = "1 2, 6 4, 2 1, 5 3, 7 5, 8 2, 3 2, 4 3, next, "
 // The Major is refused, is accepted at the second time of asking, and is to call on rent day.
 pub const second_chance = "2 4, 6 2, 1 5, 7 1, next, 10 3, 14 3, 15 2, next, 17 5, 22 2"
 
+// Plays moves as they're typed into the game. One that's mistyped or refused fails the test.
 pub fn house_after(moves: Str) -> House {
   var house = House.new()
   for move in moves.split(',') {
-    match move.words().filter_map(word => word.to_int()) {
-      [note, floor] => _ = house.deliver(note - 1, Lodger.all[floor - 1])
-      else => house.next_day()
+    match command.parse(move) {
+      :send(number, reader) => _ = house.deliver(number - 1, reader)
+      :ring(lodger) => _ = house.ring(lodger)
+      :next => house.next_day()
+      else => fail NotAMove {}
     }
   }
 
   house
+}
+
+type NotAMove {}
+
+test "a written ring is played as a ring, and a slip isn't played at all" {
+  rung = house_after("3 3, ring 3")
+  expect rung.day == :monday and rung.notes[6].wording == :question(:gladstone)
+  expect house_after("ring 3") fails Refusal.nothing_to_send(:finch)
+  expect house_after("nxet") fails Mistake.unknown_command
+  expect house_after(each("look", "1 5,")) fails NotAMove {}
 }
 
 // ## Weeks that are generated
