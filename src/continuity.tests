@@ -114,7 +114,7 @@ test "Thursday doesn't say that there's none of something that a lodger has seen
 
   // A deed isn't undone when its answer is canceled, so any of them may have been done.
   var forgotten = List<Text>()
-  for question in Question.all.filter(question => question.form != :what_words) {
+  for question in Question.all.filter(question => question.form != :notice) {
     for phrase in replies_to(question) {
       deed = deeds.deed(question, :reply(phrase))
       if words_after(deed, ["a", "an", "some"]).any(thing => lacking.has(thing)) {

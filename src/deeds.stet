@@ -9,7 +9,7 @@ pub fn deed(question: Question, answer: Wording) -> Text {
     (:poster, _) =>
       "It isn't what I'd have thought of, but it does catch the eye. Forty lampposts now have his "
         + "picture, and under it: {answer.words().upper_ascii()}"
-    (:card, _) => "It'll keep out the wrong sort. The front door now says, in two coats of green: "
+    (:door, _) => "It'll keep out the wrong sort. The front door now says, in two coats of green: "
       + answer.words().upper_ascii()
     (_, :reply(phrase)) => on_reply(question, phrase)
     else => panic("only a reply can answer this question")
@@ -262,10 +262,10 @@ test "every reply that could answer a question has a deed of its own" {
   }
 }
 
-expect deed(:card, :question(:hand)).ends_with("green: MAY I HAVE YOUR HAND?")
+expect deed(:door, :question(:hand)).ends_with("green: MAY I HAVE YOUR HAND?")
 
 test "a notice has the very words that were sent" {
   phrase = each(Phrase.all)
-  expect deed(each(Question.poster, Question.card), :reply(phrase))
+  expect deed(each(Question.poster, Question.door), :reply(phrase))
     .ends_with(phrase.words.upper_ascii())
 }

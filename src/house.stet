@@ -527,7 +527,7 @@ pub proof fn suspicion_needs_two_replies(house: House, lodger: Lodger) {
 }
 
 spec fn has_rival_replies(notes: [Note], question: Question) -> Bool {
-  question.form != :what_words and any first in notes {
+  question.form != :notice and any first in notes {
     is_reply_for(first, question) and any second in notes {
       is_reply_for(second, question) and second.wording != first.wording
     }

@@ -51,7 +51,7 @@ pub type Mind {
         and conflict.first != conflict.second
         and note.could_answer(conflict.question)
         and conflict.question.asker == @lodger
-        and conflict.question.form != :what_words
+        and conflict.question.form != :notice
         and was_told(@diary, conflict.question, :reply(conflict.first))
     }
   }
@@ -70,27 +70,27 @@ pub table usual_reply(lodger: Lodger, form: Form) -> Phrase {
   :pruett | :when       => :floor_dry
   :pruett | :what_place => :cupboard
   :pruett | :how_many   => :one
-  :pruett | :what_words => :no
+  :pruett | :notice     => :no
   :blount | :whether    => :dead_body
   :blount | :when       => :eleven
   :blount | :what_place => :roof
   :blount | :how_many   => :nil
-  :blount | :what_words => :dead_body
+  :blount | :notice     => :dead_body
   :finch  | :whether    => :yes
   :finch  | :when       => :midnight
   :finch  | :what_place => :vicarage
   :finch  | :how_many   => :two
-  :finch  | :what_words => :vicarage
+  :finch  | :notice     => :vicarage
   :aubin  | :whether    => :no
   :aubin  | :when       => :wobbling
   :aubin  | :what_place => :cupboard
   :aubin  | :how_many   => :eleven
-  :aubin  | :what_words => :eleven
+  :aubin  | :notice     => :eleven
   :tibb   | :whether    => :mother
   :tibb   | :when       => :thursday
   :tibb   | :what_place => :bed
   :tibb   | :how_many   => :bath
-  :tibb   | :what_words => :thursday
+  :tibb   | :notice     => :thursday
 }
 
 // A reply always suits the question that it was written for.
@@ -134,7 +134,7 @@ spec fn asks_about(note: Wording, phrase: Phrase) -> Bool {
 }
 
 spec fn could_replace(note: Wording, answer: Answer) -> Bool {
-  answer.question.form != :what_words and note.could_answer(answer.question)
+  answer.question.form != :notice and note.could_answer(answer.question)
 }
 
 pub fn Mind.receive(edit self, note: Wording) -> Reaction {
@@ -183,7 +183,7 @@ pub fn Mind.receive(edit self, note: Wording) -> Reaction {
   // that are only on a notice count as new.
   claim (result is :contradicted(_))
     == (result is not :fitted(_)
-      and (old @settled).all(answer => answer.note != note or answer.question.form == :what_words)
+      and (old @settled).all(answer => answer.note != note or answer.question.form == :notice)
       and (old @settled).any(answer => could_replace(note, answer)))
   claim if result is :contradicted(conflict) {
     (old @settled).last_where(answer => could_replace(note, answer))
@@ -238,7 +238,7 @@ fn Mind.last_answered_with(self, phrase: Phrase) -> Question? {
 // something that the lodger believes. The words on a notice aren't information, so they aren't
 // believed, and nothing conflicts with them.
 fn Mind.conflict_with(self, second: Phrase) -> Conflict? {
-  beliefs = @settled.filter(answer => answer.question.form != :what_words)
+  beliefs = @settled.filter(answer => answer.question.form != :notice)
   if beliefs.any(answer => answer.note == :reply(second)) { return none }
   rival = try beliefs.last_where(answer => wording.suits(second, answer.question.form))
   :reply(first) = rival.note else panic("only a reply can settle a question of this form")
@@ -253,7 +253,7 @@ pub proof fn notices_decide_no_conflict(one: Mind, other: Mind, reply: Phrase) {
 }
 
 spec fn without_notices(answers: [Answer]) -> [Answer] {
-  answers.filter(answer => answer.question.form != :what_words)
+  answers.filter(answer => answer.question.form != :notice)
 }
 
 spec fn conflict_on(mind: Mind, reply: Phrase) -> Conflict? {

@@ -56,7 +56,7 @@ test "a second, different answer gives the game away, and reopens the question" 
 }
 
 test "the same answer twice, or an answer to something else, is only puzzling" {
-  var pruett = wondering(:pruett, [:rent_day, :card])
+  var pruett = wondering(:pruett, [:rent_day, :door])
   _ = pruett.receive(:reply(:yes))
   _ = pruett.receive(:reply(:thursday))
   expect pruett.receive(:reply(each(Phrase.thursday, Phrase.roof, Phrase.no))) == :puzzled

@@ -173,7 +173,7 @@ fn Schemer.would_help(self, house: House, id: NoteId, reader: Lodger) -> Bool {
   var mind = copy house.mind(reader)
   match mind.receive(note) {
     // A notice would take whatever came, so it's got out of the way with its own question.
-    :fitted(question) if question.form == :what_words => note == :question(question)
+    :fitted(question) if question.form == :notice => note == :question(question)
     :fitted(question) => note == :reply(@wanted[Int(question)])
     :replied(_, phrase) => @is_short_of(house, phrase)
     :repeated(_, _) | :contradicted(_) | :puzzled => false

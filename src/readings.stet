@@ -71,12 +71,12 @@ pub table reading(question: Question, reader: Lodger) -> Text {
     "It is about the linen. A top sheet and a bottom sheet are company for each other."
   :verses    | :aubin  => "At last, a serious question about puff pastry."
 
-  :card      | :blount =>
+  :door      | :blount =>
     "Mrs Pruett wants something to discourage hawkers. I give her what I'd say myself."
-  :card      | :finch  =>
+  :door      | :finch  =>
     "The vicar needs a sign for when he isn't at the church. People do wonder where he is."
-  :card      | :aubin  => "The painter has forgotten the number of the house. These English workmen."
-  :card      | :tibb   => "My own door, I presume, for the information of creditors."
+  :door      | :aubin  => "The painter has forgotten the number of the house. These English workmen."
+  :door      | :tibb   => "My own door, I presume, for the information of creditors."
 
   :call      | :pruett => "The Major wants to come down here in those boots, and I've only just mopped."
   :call      | :finch  => "The medium has written at last. They do their best work late."

@@ -120,7 +120,7 @@ fn notices(house: House) -> Text {
     )
   }
 
-  if house.mind(:pruett).answer_to(:card) is some(words) {
+  if house.mind(:pruett).answer_to(:door) is some(words) {
     scenes.push(
       "The postman reads {words.quoted()} on the front door, and goes home to think "
         + "about his life."

@@ -72,7 +72,7 @@ table Ending    | words: Str {
   turned_away   | "doesn't want any"
   married       | "banns"
   poster        | "borough council"
-  card          | "The postman reads"
+  door          | "The postman reads"
   hard_look     | "long, hard look"
   snubbed       | "snubbed"
   pleased       | "privately pleased"
@@ -118,7 +118,7 @@ fn endings(house: House) -> List<Ending> {
     wedding_ending(house),
   ]
   if told(house, :poster) != "" { due.push(:poster) }
-  if told(house, :card) != "" { due.push(:card) }
+  if told(house, :door) != "" { due.push(:door) }
   due + [dinner_ending(house)]
 }
 
@@ -132,7 +132,7 @@ fn details(house: House, ending: Ending) -> Text {
     :turned_away => "{hour(given(house, :call))}, the Major knocks"
     :married => "{hour(given(house, :rent_day))}, Mrs Pruett is listening"
     :poster => "who says \"{told(house, :poster)}\""
-    :card => "reads \"{told(house, :card)}\""
+    :door => "reads \"{told(house, :door)}\""
     :hard_look => {
       knowing = Lodger.all.filter(lodger => house.mind(lodger).knows_of_mix_up())
       "look from {knowing.map(lodger => lodger.title).join(" and ")}. "

@@ -120,7 +120,7 @@ test "a version dates each question by the evening when it was sent" {
 
 test "a postscript is dated by the evening when it was sent, and outlasts a change of mind" {
   house = house_after("2 5, 6 1, next, 1 5, 13 1, 14 5, 15 1, next")
-  expect house.mind(:pruett).open == [:shillings, :doctors, :card, :money]
+  expect house.mind(:pruett).open == [:shillings, :doctors, :door, :money]
 
   text = unwrapped(version(house, :pruett))
   expect text.contains(`Tuesday. I wrote to Mr Tibb: "How many doctors are attending her?"`)

@@ -16,7 +16,7 @@ test "an honest lift settles every question, and wins nothing" {
     // The postscripts and then the notices are settled first, or they'd take other replies.
     today = Question.all
       .filter(question => house.mind(question.asker).open.has(question))
-      .sorted_by(question => (not question.is_postscript(), question.form != :what_words))
+      .sorted_by(question => (not question.is_postscript(), question.form != :notice))
     for question in today {
       id = house.notes.find_where(note => note.wording == :question(question)) else panic("asked")
       _ = house.deliver(id, question.meant_for)

@@ -1,9 +1,9 @@
 // Everything that a note can say, and the grammar of what could answer what.
 import ./cast { Day, Lodger }
 
-// The kind of answer that a question calls for. Any words at all can go on a notice, so anything
-// answers a question of the form `what_words`.
-pub type Form = whether | when | what_place | how_many | what_words
+// The kind of answer that a question calls for. A notice is the words for Miss Finch's poster or
+// Mrs Pruett's door, and any words at all will do for that.
+pub type Form = whether | when | what_place | how_many | notice
 
 // A postscript has no day of its own, since it waits on an answer. The rows are in the order in
 // which an evening's notes are numbered.
@@ -15,10 +15,10 @@ pub table Question | asker: Lodger | day: Day?  | meant_for: Lodger | form: Form
   in_kind          | :tibb         | :monday    | :pruett           | :whether    | "Would you take something in kind?"
   shillings        | :pruett       | :tuesday   | :tibb             | :how_many   | "How many shillings can you spare?"
   kneel            | :blount       | :tuesday   | :finch            | :what_place | "Where is the best place to kneel?"
-  poster           | :finch        | :tuesday   | :tibb             | :what_words | "What shall I put on the poster?"
+  poster           | :finch        | :tuesday   | :tibb             | :notice     | "What shall I put on the poster?"
   stocking         | :aubin        | :tuesday   | :finch            | :whether    | "May I boil one of your stockings?"
   verses           | :tibb         | :tuesday   | :pruett           | :how_many   | "How many sheets would satisfy you?"
-  card             | :pruett       | :wednesday | :blount           | :what_words | "What shall I paint on the door?"
+  door             | :pruett       | :wednesday | :blount           | :notice     | "What shall I paint on the door?"
   call             | :blount       | :wednesday | :pruett           | :when       | "When may I call upon you?"
   hope             | :finch        | :wednesday | :aubin            | :when       | "When ought one to give up?"
   cool             | :aubin        | :wednesday | :pruett           | :what_place | "Where can it stand undisturbed?"
@@ -61,7 +61,7 @@ pub table Phrase | words: Str {
 // "Eleven" is an hour as well as a number, and "Over my dead body" a place as well as a refusal.
 // A clause such as "When the floor is dry" says whether as well as when, but a bare time doesn't.
 pub table suits(phrase: Phrase, form: Form) -> Bool {
-  _                                        | :what_words              => true
+  _                                        | :notice                  => true
   :mother or :floor_dry or :wobbling       | :whether or :when        => true
   :washed or :dead_body or :yes or :no     | :whether                 => true
   :eleven or :midnight or :thursday        | :when                    => true
@@ -80,7 +80,7 @@ pub type Wording = question(Question) | reply(Phrase) | puzzled(Puzzle)
 pub fn Wording.could_answer(self, question: Question) -> Bool {
   match self {
     :reply(phrase) => suits(phrase, question.form)
-    :question(_) | :puzzled(_) => question.form == :what_words
+    :question(_) | :puzzled(_) => question.form == :notice
   }
 }
 

@@ -1,10 +1,10 @@
 fn forms_of(phrase: Phrase) -> List<Form> { Form.all.filter(form => suits(phrase, form)) }
 
-expect forms_of(:thursday) == [:when, :what_words]
-expect forms_of(:washed) == [:whether, :what_words]
-expect forms_of(:roof) == [:what_place, :what_words]
-expect forms_of(:eleven) == [:when, :how_many, :what_words]
-expect forms_of(:dead_body) == [:whether, :what_place, :what_words]
+expect forms_of(:thursday) == [:when, :notice]
+expect forms_of(:washed) == [:whether, :notice]
+expect forms_of(:roof) == [:what_place, :notice]
+expect forms_of(:eleven) == [:when, :how_many, :notice]
+expect forms_of(:dead_body) == [:whether, :what_place, :notice]
 
 expect Wording.puzzled(:meaning(:thursday)).quoted() == "\"What do you mean, 'Thursday'?\""
 
@@ -14,7 +14,7 @@ test "a question's form is the one that its first words call for" {
     ["When", ..] => :when
     ["Where", ..] => :what_place
     ["How", "many", ..] => :how_many
-    ["What", ..] => :what_words
+    ["What", ..] => :notice
     ["May" | "Would" | "Is", ..] => :whether
     else => panic("this test doesn't know that opening")
   }
@@ -24,7 +24,7 @@ test "a question's form is the one that its first words call for" {
 
 test "a question or a puzzled note can only be the words for a notice" {
   wording = each(Wording.question(:hand), Wording.puzzled(:pardon))
-  expect Question.all.filter(question => wording.could_answer(question)) == [:poster, :card]
+  expect Question.all.filter(question => wording.could_answer(question)) == [:poster, :door]
 }
 
 test "each lodger has a question for each of three evenings and two postscripts, all for others" {
