@@ -152,7 +152,7 @@ pub spec fn keeps_notes(before: [Note], after: [Note]) -> Bool {
 spec fn agreed_by(agreements: [Agreement], lodger: Lodger) -> [Answer] {
   agreements
     .filter(agreement => agreement.question.asker == lodger)
-    .map(agreement => Answer { question: agreement.question, note: agreement.note.wording })
+    .map(agreement => Answer { question: agreement.question, wording: agreement.note.wording })
 }
 
 pub type Refusal =
@@ -283,9 +283,9 @@ pub fn House.deliver(edit self, id: NoteId, reader: Lodger) -> Reaction {
   reaction
 }
 
-spec fn after_reading(before: Mind, note: Wording) -> Mind {
+spec fn after_reading(before: Mind, wording: Wording) -> Mind {
   var after = before
-  _ = after.receive(note)
+  _ = after.receive(wording)
   after
 }
 
@@ -541,16 +541,16 @@ spec fn is_reply_for(note: Note, question: Question) -> Bool {
 }
 
 // What a lodger acts on is what the house has down as agreed.
-pub proof fn belief_is_agreement(house: House, question: Question, note: Wording) {
-  claim (house.mind(question.asker).answer_to(question) == note)
-    == house.agreements.any(each => each.question == question and each.note.wording == note)
+pub proof fn belief_is_agreement(house: House, question: Question, wording: Wording) {
+  claim (house.mind(question.asker).answer_to(question) == wording)
+    == house.agreements.any(each => each.question == question and each.note.wording == wording)
 
-  agreed_by_has(house.agreements, question, note)
+  agreed_by_has(house.agreements, question, wording)
 }
 
-proof fn agreed_by_has(agreements: [Agreement], question: Question, note: Wording) {
-  claim agreed_by(agreements, question.asker).has(Answer { question, note })
-    == agreements.any(each => each.question == question and each.note.wording == note)
+proof fn agreed_by_has(agreements: [Agreement], question: Question, wording: Wording) {
+  claim agreed_by(agreements, question.asker).has(Answer { question, wording })
+    == agreements.any(each => each.question == question and each.note.wording == wording)
 }
 
 // A new agreement gives that answer to its asker, and nothing to anyone else.
@@ -558,7 +558,7 @@ proof fn agreeing(agreements: [Agreement], added: Agreement, lodger: Lodger) {
   claim agreed_by(agreements + [added], lodger)
     == if lodger == added.question.asker {
       agreed_by(agreements, lodger)
-        + [Answer { question: added.question, note: added.note.wording }]
+        + [Answer { question: added.question, wording: added.note.wording }]
     } else {
       agreed_by(agreements, lodger)
     }

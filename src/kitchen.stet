@@ -171,17 +171,19 @@ pub fn show_delivery(
   proved require 0 <= id < house.notes.size
   proved require if reaction is :fitted(question) { house.notes[id].wording.could_answer(question) }
 
-  note = house.notes[id].wording
-  page.say("Floor {reader.floor()}. {reader.title} reads: {note.quoted()}")
+  wording = house.notes[id].wording
+  page.say("Floor {reader.floor()}. {reader.title} reads: {wording.quoted()}")
   if reaction is :fitted(question) { page.item("", "That settles \"{question.words}\"") }
 
   // Voices carry down the shaft.
-  page.quote(voice.remark(reader, note, reaction))
+  page.quote(voice.remark(reader, wording, reaction))
   if reaction is :contradicted(_) {
     page.item("", "{reader.title} knows of a mix-up, and that question is open again.")
   }
 
-  if reaction.written_back(note) is some(answer) { page.item("", "Back comes: {answer.quoted()}") }
+  if reaction.written_back(wording) is some(answer) {
+    page.item("", "Back comes: {answer.quoted()}")
+  }
 }
 
 pub fn show_ring(edit page: Page, lodger: Lodger, question: Question) {

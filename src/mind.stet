@@ -14,7 +14,7 @@ pub type Reaction =
 // Two different replies to one question.
 pub data Conflict { question: Question, first: Phrase, second: Phrase }
 
-pub data Answer { question: Question, note: Wording }
+pub data Answer { question: Question, wording: Wording }
 
 pub type Entry = asked(Question, Day) | received(Wording, Reaction)
 
@@ -35,21 +35,21 @@ pub type Mind {
   }
 
   // A lodger only believes what they've been sent.
-  claim every answer in @settled { was_told(@diary, answer.question, answer.note) }
+  claim every answer in @settled { was_told(@diary, answer.question, answer.wording) }
 
   // Whatever they've ever taken as an answer could have been one, to a question of their own.
   claim every entry in @diary {
-    if entry is :received(note, :fitted(question)) {
-      note.could_answer(question) and question.asker == @lodger
+    if entry is :received(wording, :fitted(question)) {
+      wording.could_answer(question) and question.asker == @lodger
     }
   }
 
   // Nobody learns of a mix-up without receiving two different replies to one question.
   claim every entry in @diary {
-    if entry is :received(note, :contradicted(conflict)) {
-      note == :reply(conflict.second)
+    if entry is :received(wording, :contradicted(conflict)) {
+      wording == :reply(conflict.second)
         and conflict.first != conflict.second
-        and note.could_answer(conflict.question)
+        and wording.could_answer(conflict.question)
         and conflict.question.asker == @lodger
         and conflict.question.form != :notice
         and was_told(@diary, conflict.question, :reply(conflict.first))
@@ -60,8 +60,8 @@ pub spec fn records_asking(diary: [Entry], question: Question) -> Bool {
   any entry in diary { entry is :asked(asked, _) and asked == question }
 }
 
-spec fn was_told(diary: [Entry], question: Question, note: Wording) -> Bool {
-  diary.has(:received(note, :fitted(question))) and note.could_answer(question)
+spec fn was_told(diary: [Entry], question: Question, wording: Wording) -> Bool {
+  diary.has(:received(wording, :fitted(question))) and wording.could_answer(question)
 }
 
 // Lodgers are creatures of habit, which is what lets a player plan.
@@ -109,15 +109,15 @@ pub fn Mind.ask(edit self, question: Question, day: Day) {
 }
 
 // Whether the question at this position is the latest that the note could answer.
-spec fn is_latest_fit(open: [Question], at: Int, note: Wording) -> Bool {
+spec fn is_latest_fit(open: [Question], at: Int, wording: Wording) -> Bool {
   0 <= at < open.size
-    and note.could_answer(open[at])
-    and every later in at + 1..open.size { not note.could_answer(open[later]) }
+    and wording.could_answer(open[at])
+    and every later in at + 1..open.size { not wording.could_answer(open[later]) }
 }
 
 // Whether the note is somebody else's question, or asks about words that this lodger wrote.
-spec fn is_owed_reply(mind: Mind, note: Wording) -> Bool {
-  match note {
+spec fn is_owed_reply(mind: Mind, wording: Wording) -> Bool {
+  match wording {
     :question(question) => question.asker != mind.lodger
     :puzzled(:meaning(phrase) | :which(_, phrase)) =>
       mind.diary.any(entry => is_reply_with(entry, phrase))
@@ -129,30 +129,33 @@ spec fn is_reply_with(entry: Entry, phrase: Phrase) -> Bool {
   entry is :received(_, :replied(_, written)) and written == phrase
 }
 
-spec fn asks_about(note: Wording, phrase: Phrase) -> Bool {
-  note is :puzzled(:meaning(quoted) | :which(_, quoted)) and quoted == phrase
+spec fn asks_about(wording: Wording, phrase: Phrase) -> Bool {
+  wording is :puzzled(:meaning(quoted) | :which(_, quoted)) and quoted == phrase
 }
 
-spec fn could_replace(note: Wording, answer: Answer) -> Bool {
-  answer.question.form != :notice and note.could_answer(answer.question)
+spec fn could_replace(wording: Wording, answer: Answer) -> Bool {
+  answer.question.form != :notice and wording.could_answer(answer.question)
 }
 
-pub fn Mind.receive(edit self, note: Wording) -> Reaction {
+pub fn Mind.receive(edit self, wording: Wording) -> Reaction {
   // A note is fitted whenever it can be, to the latest question, and only that one is closed.
-  claim (result is :fitted(_)) == (old @open).any(question => note.could_answer(question))
+  claim (result is :fitted(_)) == (old @open).any(question => wording.could_answer(question))
   claim every at in 0..(old @open).size {
-    if is_latest_fit(old @open, at, note) {
+    if is_latest_fit(old @open, at, wording) {
       result == :fitted((old @open)[at]) and @open == (old @open)[..at] + (old @open)[at + 1..]
     }
   }
 
   // Nobody acts on nonsense, or on an answer to something that they weren't wondering about.
-  claim if result is :fitted(question) { (old @open).has(question) and note.could_answer(question) }
-  claim @diary == old @diary + [:received(note, result)]
+  claim if result is :fitted(question) {
+    (old @open).has(question) and wording.could_answer(question)
+  }
+
+  claim @diary == old @diary + [:received(wording, result)]
 
   // Only an answer or a conflict changes what's open or what's believed, and only for one question.
   claim match result {
-    :fitted(question) => @settled == old @settled + [Answer { question, note }]
+    :fitted(question) => @settled == old @settled + [Answer { question, wording }]
     :contradicted(conflict) => @open == old @open + [conflict.question]
       and @settled == (old @settled).filter(answer => answer.question != conflict.question)
     :replied(_, _) | :repeated(_, _) | :puzzled => @open == old @open and @settled == old @settled
@@ -160,20 +163,20 @@ pub fn Mind.receive(edit self, note: Wording) -> Reaction {
 
   // A note that fits nothing gets a puzzled note back, unless it's owed a reply.
   claim if result is not :fitted(_) {
-    if is_owed_reply(old self, note) {
-      result.written_back(note) is some(:reply(_))
+    if is_owed_reply(old self, wording) {
+      result.written_back(wording) is some(:reply(_))
     } else {
-      result.written_back(note) is some(:puzzled(_))
+      result.written_back(wording) is some(:puzzled(_))
     }
   }
 
   // A reply is the lodger's usual one, and a repeat is of what they last answered in those words.
   claim if result is :replied(question, phrase) {
-    note == :question(question) and phrase == usual_reply(@lodger, question.form)
+    wording == :question(question) and phrase == usual_reply(@lodger, question.form)
   }
 
   claim if result is :repeated(question, phrase) {
-    asks_about(note, phrase)
+    asks_about(wording, phrase)
       and (old @diary).last_where(entry => is_reply_with(entry, phrase))
         is some(:received(_, :replied(answered, _)))
       and answered == question
@@ -183,24 +186,24 @@ pub fn Mind.receive(edit self, note: Wording) -> Reaction {
   // that are only on a notice count as new.
   claim (result is :contradicted(_))
     == (result is not :fitted(_)
-      and (old @settled).all(answer => answer.note != note or answer.question.form == :notice)
-      and (old @settled).any(answer => could_replace(note, answer)))
+      and (old @settled).all(answer => answer.wording != wording or answer.question.form == :notice)
+      and (old @settled).any(answer => could_replace(wording, answer)))
   claim if result is :contradicted(conflict) {
-    (old @settled).last_where(answer => could_replace(note, answer))
-      == Answer { question: conflict.question, note: :reply(conflict.first) }
+    (old @settled).last_where(answer => could_replace(wording, answer))
+      == Answer { question: conflict.question, wording: :reply(conflict.first) }
   }
 
   // None of this can crash, and the lodger is still who they were.
   claim never panics
   claim @lodger == old @lodger
 
-  reaction: Reaction = match @open.find_last_where(question => note.could_answer(question)) {
+  reaction: Reaction = match @open.find_last_where(question => wording.could_answer(question)) {
     some(at) => :fitted(@open.remove(at))
-    none => @react_to_unfitted(note)
+    none => @react_to_unfitted(wording)
   }
 
   match reaction {
-    :fitted(question) => @settled.push(Answer { question, note })
+    :fitted(question) => @settled.push(Answer { question, wording })
     :contradicted(conflict) => {
       // The question was settled, and so isn't open already.
       prove @settled.count(answer => answer.question == conflict.question) == 1
@@ -210,12 +213,12 @@ pub fn Mind.receive(edit self, note: Wording) -> Reaction {
     :replied(_, _) | :repeated(_, _) | :puzzled => {}
   }
 
-  @diary.push(:received(note, reaction))
+  @diary.push(:received(wording, reaction))
   reaction
 }
 
-fn Mind.react_to_unfitted(self, note: Wording) -> Reaction {
-  match note {
+fn Mind.react_to_unfitted(self, wording: Wording) -> Reaction {
+  match wording {
     :question(question) if question.asker != @lodger =>
       :replied(question, usual_reply(@lodger, question.form))
     :reply(phrase) if @conflict_with(phrase) is some(conflict) => :contradicted(conflict)
@@ -239,9 +242,9 @@ fn Mind.last_answered_with(self, phrase: Phrase) -> Question? {
 // believed, and nothing conflicts with them.
 fn Mind.conflict_with(self, second: Phrase) -> Conflict? {
   beliefs = @settled.filter(answer => answer.question.form != :notice)
-  if beliefs.any(answer => answer.note == :reply(second)) { return none }
+  if beliefs.any(answer => answer.wording == :reply(second)) { return none }
   rival = try beliefs.last_where(answer => wording.suits(second, answer.question.form))
-  :reply(first) = rival.note else panic("only a reply can settle a question of this form")
+  :reply(first) = rival.wording else panic("only a reply can settle a question of this form")
   Conflict { question: rival.question, first, second }
 }
 
@@ -286,9 +289,11 @@ pub fn Mind.knows_of_mix_up(self) -> Bool {
 
 // What the lodger believes to be the answer to their question.
 pub fn Mind.answer_to(self, question: Question) -> Wording? {
-  claim every note: Wording { (result == note) == @settled.has(Answer { question, note }) }
+  claim every wording: Wording {
+    (result == wording) == @settled.has(Answer { question, wording })
+  }
 
-  @settled.first_where(answer => answer.question == question)?.note
+  @settled.first_where(answer => answer.question == question)?.wording
 }
 
 // The same, if it's a reply, as it is for every question but a "What shall I...?"
@@ -302,15 +307,16 @@ pub fn Mind.has_asked(self, question: Question) -> Bool {
   @diary.any(entry => entry is :asked(asked, _) and asked == question)
 }
 
-// The note that a lodger sends back after reacting this way to `note`.
-pub fn Reaction.written_back(self, note: Wording) -> Wording? {
+// The note that a lodger sends back after reacting this way to `wording`.
+pub fn Reaction.written_back(self, wording: Wording) -> Wording? {
   claim (result is none) == (self is :fitted(_))
   claim if self is :puzzled | :contradicted(_) { result is some(:puzzled(_)) }
   claim if self is :replied(_, phrase) | :repeated(_, phrase) { result == Wording.reply(phrase) }
 
   // A puzzled note quotes the reply that its writer was sent, after any that it conflicts with.
   claim every phrase: Phrase {
-    (result == Wording.puzzled(:meaning(phrase))) == (self == :puzzled and note == :reply(phrase))
+    (result == Wording.puzzled(:meaning(phrase)))
+      == (self == :puzzled and wording == :reply(phrase))
   }
 
   claim if self is :contradicted(conflict) {
@@ -321,7 +327,7 @@ pub fn Reaction.written_back(self, note: Wording) -> Wording? {
     :fitted(_) => none
     :replied(_, phrase) | :repeated(_, phrase) => :reply(phrase)
     :contradicted(conflict) => :puzzled(:which(conflict.first, conflict.second))
-    :puzzled => :puzzled(if note is :reply(phrase) { :meaning(phrase) } else { :pardon })
+    :puzzled => :puzzled(if wording is :reply(phrase) { :meaning(phrase) } else { :pardon })
   }
 }
 

@@ -22,8 +22,8 @@ test "a reply with two meanings goes to whichever question is later" {
 
 test "whatever arrives goes on the poster, even a question" {
   var finch = wondering(:finch, [:gladstone, :poster])
-  note = each(Wording.reply(:roof), Wording.question(:hand), Wording.puzzled(:pardon))
-  expect finch.receive(note) == :fitted(:poster)
+  wording = each(Wording.reply(:roof), Wording.question(:hand), Wording.puzzled(:pardon))
+  expect finch.receive(wording) == :fitted(:poster)
 }
 
 test "a reply that fits nothing gets a puzzled note back" {

@@ -94,7 +94,7 @@ fn expect_same(house: House, models: [Model]) {
     mind = house.mind(lodger)
     model = models[Int(lodger)]
     expect mind.open.map(question => "{question.words}") == model.open
-    expect mind.settled.map(answer => ("{answer.question.words}", answer.note.words()))
+    expect mind.settled.map(answer => ("{answer.question.words}", answer.wording.words()))
       == model.believed
     expect house.agreements
         .filter(agreement => agreement.question.asker == lodger)

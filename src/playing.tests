@@ -169,12 +169,12 @@ fn mopping_up(house: House) -> List<Move> {
 }
 
 fn Schemer.would_help(self, house: House, id: NoteId, reader: Lodger) -> Bool {
-  note = house.notes[id].wording
+  wording = house.notes[id].wording
   var mind = copy house.mind(reader)
-  match mind.receive(note) {
+  match mind.receive(wording) {
     // A notice would take whatever came, so it's got out of the way with its own question.
-    :fitted(question) if question.form == :notice => note == :question(question)
-    :fitted(question) => note == :reply(@wanted[Int(question)])
+    :fitted(question) if question.form == :notice => wording == :question(question)
+    :fitted(question) => wording == :reply(@wanted[Int(question)])
     :replied(_, phrase) => @is_short_of(house, phrase)
     :repeated(_, _) | :contradicted(_) | :puzzled => false
   }

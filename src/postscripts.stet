@@ -66,7 +66,7 @@ pub spec fn is_called_for(question: Question, beliefs: [Answer]) -> Bool {
 }
 
 spec fn believes(beliefs: [Answer], question: Question, phrase: Phrase) -> Bool {
-  beliefs.has(Answer { question, note: :reply(phrase) })
+  beliefs.has(Answer { question, wording: :reply(phrase) })
 }
 
 spec fn believes_yes(beliefs: [Answer], question: Question) -> Bool {

@@ -12,15 +12,15 @@ pub fn show_version(edit page: Page, mind: Mind) {
     page.say(match entry {
       :asked(question, day) =>
         "{day.title}. I wrote to {question.meant_for.title}: \"{question.words}\""
-      :received(note, reaction) => recollection(mind.lodger, note, reaction)
+      :received(wording, reaction) => recollection(mind.lodger, wording, reaction)
     })
   }
 
   page.say(if mind.knows_of_mix_up() { doubts(mind.lodger) } else { verdict(mind.lodger) })
 }
 
-fn recollection(lodger: Lodger, note: Wording, reaction: Reaction) -> Text {
-  proved require if reaction is :fitted(question) { note.could_answer(question) }
+fn recollection(lodger: Lodger, wording: Wording, reaction: Reaction) -> Text {
+  proved require if reaction is :fitted(question) { wording.could_answer(question) }
 
   arrival = match reaction {
     :fitted(question) => "To my \"{question.words}\" {question.meant_for.title} replied:"
@@ -28,8 +28,8 @@ fn recollection(lodger: Lodger, note: Wording, reaction: Reaction) -> Text {
     :contradicted(_) | :puzzled => "A note came:"
   }
 
-  told = "{arrival} {note.quoted()} {voice.remark(lodger, note, reaction)}"
-  answer = reaction.written_back(note) else return told
+  told = "{arrival} {wording.quoted()} {voice.remark(lodger, wording, reaction)}"
+  answer = reaction.written_back(wording) else return told
   "{told} I wrote back: {answer.quoted()}"
 }
 

@@ -5,16 +5,16 @@ import ./mind { Reaction }
 import ./readings
 import ./wording { Wording }
 
-pub fn remark(reader: Lodger, note: Wording, reaction: Reaction) -> Text {
-  proved require if reaction is :fitted(question) { note.could_answer(question) }
+pub fn remark(reader: Lodger, wording: Wording, reaction: Reaction) -> Text {
+  proved require if reaction is :fitted(question) { wording.could_answer(question) }
 
   match reaction {
-    :fitted(question) => deeds.deed(question, note)
+    :fitted(question) => deeds.deed(question, wording)
     :replied(question, _) => readings.reading(question, reader)
     :repeated(_, _) => impatience(reader)
     :contradicted(conflict) => "But I have had an answer to '{conflict.question.words}' and it was "
       + "'{conflict.first.words}' {discovery(reader)}"
-    :puzzled if note is :question(question) => readings.reading(question, reader)
+    :puzzled if wording is :question(question) => readings.reading(question, reader)
     :puzzled => bafflement(reader)
   }
 }
