@@ -8,7 +8,7 @@
 4. No note is ignored. One that answers nothing gets a note back.
 5. Nobody learns of a mix-up without receiving conflicting information.
 6. A floor's version of the correspondence tells only what that floor sent and received.
-7. The agreements are just the answers that the lodgers believe.
+7. The agreements are just the lodgers' answers, which are their beliefs and their notices.
 8. Only `send`, `next` and `again` can move a note or change a mind. `ring` only adds a note.
 9. Cook judges by the terms that she prints.
 10. All five wagers can be won in one week, and an honest lift wins none.

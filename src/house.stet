@@ -64,7 +64,7 @@ pub type House {
     if Int(day) > Int(@day) { @rung_for[Int(day)] is none }
   }
 
-  // The agreements are just the answers that the lodgers believe, in the order that they came.
+  // The agreements are just the lodgers' answers, notices and all, in the order that they came.
   claim every lodger: Lodger {
     agreed_by(@agreements, lodger) == @minds[Int(lodger)].settled
   }
@@ -541,7 +541,7 @@ spec fn is_reply_for(note: Note, question: Question) -> Bool {
 }
 
 // What a lodger acts on is what the house has down as agreed.
-pub proof fn belief_is_agreement(house: House, question: Question, wording: Wording) {
+pub proof fn answer_is_agreement(house: House, question: Question, wording: Wording) {
   claim (house.mind(question.asker).answer_to(question) == wording)
     == house.agreements.any(each => each.question == question and each.note.wording == wording)
 

@@ -14,6 +14,8 @@ pub type Reaction =
 // Two different replies to one question.
 pub data Conflict { question: Question, first: Phrase, second: Phrase }
 
+// The words that a lodger has taken to settle a question. An answer is either a notice, which is
+// only put up for others to read, or a belief.
 pub data Answer { question: Question, wording: Wording }
 
 pub type Entry = asked(Question, Day) | received(Wording, Reaction)
@@ -34,7 +36,7 @@ pub type Mind {
     if records_asking(@diary, question) { question.asker == @lodger }
   }
 
-  // A lodger only believes what they've been sent.
+  // A lodger's answers are all words that they've been sent.
   claim every answer in @settled { was_told(@diary, answer.question, answer.wording) }
 
   // Whatever they've ever taken as an answer could have been one, to a question of their own.
@@ -133,8 +135,10 @@ spec fn asks_about(wording: Wording, phrase: Phrase) -> Bool {
   wording is :puzzled(:meaning(quoted) | :which(_, quoted)) and quoted == phrase
 }
 
+spec fn is_belief(answer: Answer) -> Bool { answer.question.form != :notice }
+
 spec fn could_replace(wording: Wording, answer: Answer) -> Bool {
-  answer.question.form != :notice and wording.could_answer(answer.question)
+  is_belief(answer) and wording.could_answer(answer.question)
 }
 
 pub fn Mind.receive(edit self, wording: Wording) -> Reaction {
@@ -153,7 +157,7 @@ pub fn Mind.receive(edit self, wording: Wording) -> Reaction {
 
   claim @diary == old @diary + [:received(wording, result)]
 
-  // Only an answer or a conflict changes what's open or what's believed, and only for one question.
+  // Only an answer or a conflict changes what's open or what's settled, and only for one question.
   claim match result {
     :fitted(question) => @settled == old @settled + [Answer { question, wording }]
     :contradicted(conflict) => @open == old @open + [conflict.question]
@@ -182,11 +186,11 @@ pub fn Mind.receive(edit self, wording: Wording) -> Reaction {
       and answered == question
   }
 
-  // New words that fit no open question reopen the latest settled one that they could answer. Words
-  // that are only on a notice count as new.
+  // Words that fit no open question, and repeat no belief, conflict with the latest belief that
+  // they could replace.
   claim (result is :contradicted(_))
     == (result is not :fitted(_)
-      and (old @settled).all(answer => answer.wording != wording or answer.question.form == :notice)
+      and (old @settled).all(answer => answer.wording != wording or not is_belief(answer))
       and (old @settled).any(answer => could_replace(wording, answer)))
   claim if result is :contradicted(conflict) {
     (old @settled).last_where(answer => could_replace(wording, answer))
@@ -237,9 +241,8 @@ fn Mind.last_answered_with(self, phrase: Phrase) -> Question? {
   none
 }
 
-// A reply conflicts with the latest answer that it could stand in for, unless it only repeats
-// something that the lodger believes. The words on a notice aren't information, so they aren't
-// believed, and nothing conflicts with them.
+// A reply conflicts with the latest belief that it could stand in for, unless it only repeats one.
+// The words on a notice aren't information, so they count for neither.
 fn Mind.conflict_with(self, second: Phrase) -> Conflict? {
   beliefs = @settled.filter(answer => answer.question.form != :notice)
   if beliefs.any(answer => answer.wording == :reply(second)) { return none }
@@ -250,14 +253,12 @@ fn Mind.conflict_with(self, second: Phrase) -> Conflict? {
 
 // What's on a lodger's notice never decides whether a reply conflicts, or with what.
 pub proof fn notices_decide_no_conflict(one: Mind, other: Mind, reply: Phrase) {
-  require one.open == other.open and without_notices(one.settled) == without_notices(other.settled)
+  require one.open == other.open and beliefs_among(one.settled) == beliefs_among(other.settled)
 
   claim conflict_on(one, reply) == conflict_on(other, reply)
 }
 
-spec fn without_notices(answers: [Answer]) -> [Answer] {
-  answers.filter(answer => answer.question.form != :notice)
-}
+spec fn beliefs_among(answers: [Answer]) -> [Answer] { answers.filter(answer => is_belief(answer)) }
 
 spec fn conflict_on(mind: Mind, reply: Phrase) -> Conflict? {
   var reader = mind
@@ -287,7 +288,7 @@ pub fn Mind.knows_of_mix_up(self) -> Bool {
   @diary.any(entry => entry is :received(_, :contradicted(_)))
 }
 
-// What the lodger believes to be the answer to their question.
+// The answer that stands to the lodger's question, whether it's a belief or a notice.
 pub fn Mind.answer_to(self, question: Question) -> Wording? {
   claim every wording: Wording {
     (result == wording) == @settled.has(Answer { question, wording })
@@ -296,7 +297,7 @@ pub fn Mind.answer_to(self, question: Question) -> Wording? {
   @settled.first_where(answer => answer.question == question)?.wording
 }
 
-// The same, if it's a reply, as it is for every question but a "What shall I...?"
+// The same, if it's a reply, as every belief is.
 pub fn Mind.reply_to(self, question: Question) -> Phrase? {
   if @answer_to(question) is some(:reply(phrase)) { phrase } else { none }
 }

@@ -35,7 +35,7 @@ test "every reply settles the questions that it answers grammatically, and no ot
 
 type Model {
   open: List<Text> = [],
-  believed: List<(Text, Text)> = [],
+  answers: List<(Text, Text)> = [],
   knows_of_mix_up: Bool = false,
   asked: List<Text> = [],
   postscripts: List<Text> = [],
@@ -45,19 +45,19 @@ type Model {
 fn Model.receive(edit self, note: Str) -> Bool {
   for at in reverse 0..@open.size {
     if is_grammatical(@open[at], note) {
-      @believed.push((@open.remove(at), note))
+      @answers.push((@open.remove(at), note))
       return true
     }
   }
 
-  if @believed.any(((question, answer)) => answer == note and not is_notice(question)) {
+  if @answers.any(((question, answer)) => answer == note and not is_notice(question)) {
     return false
   }
 
-  for at in reverse 0..@believed.size {
-    question = copy @believed[at].0
+  for at in reverse 0..@answers.size {
+    question = copy @answers[at].0
     if not is_notice(question) and is_grammatical(question, note) {
-      _ = @believed.remove(at)
+      _ = @answers.remove(at)
       @open.push(question)
       @knows_of_mix_up = true
       break
@@ -67,16 +67,16 @@ fn Model.receive(edit self, note: Str) -> Bool {
   false
 }
 
-fn Model.belief(self, question: Str) -> Text? {
-  @believed.first_where(((asked, _)) => asked == question)?.1
+fn Model.answer_to(self, question: Str) -> Text? {
+  @answers.first_where(((asked, _)) => asked == question)?.1
 }
 
 fn Model.postscript(self, lodger: Lodger) -> Text? {
-  answer = try @belief(try @asked.first())
+  answer = try @answer_to(try @asked.first())
   match lodger {
     :pruett if answer == "Not while Mother is alive." => "How many doctors are attending her?"
     :pruett => "Where will you leave the money?"
-    :blount if is_yes(answer) or is_yes(@belief("Would you reconsider my suit?") else "") =>
+    :blount if is_yes(answer) or is_yes(@answer_to("Would you reconsider my suit?") else "") =>
       "How many children would you like?"
     :blount => "Would you reconsider my suit?"
     :finch if answer.contains("roof") or answer.contains("vicarage") =>
@@ -95,11 +95,11 @@ fn expect_same(house: House, models: [Model]) {
     model = models[Int(lodger)]
     expect mind.open.map(question => "{question.words}") == model.open
     expect mind.settled.map(answer => ("{answer.question.words}", answer.wording.words()))
-      == model.believed
+      == model.answers
     expect house.agreements
         .filter(agreement => agreement.question.asker == lodger)
         .map(agreement => ("{agreement.question.words}", agreement.note.wording.words()))
-      == model.believed
+      == model.answers
     expect mind.knows_of_mix_up() == model.knows_of_mix_up
   }
 }

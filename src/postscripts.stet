@@ -44,38 +44,38 @@ fn postscript(lodger: Lodger, belief: Phrase) -> Question {
   }
 }
 
-// Whether a lodger with these beliefs has cause to send this postscript.
-pub spec fn is_called_for(question: Question, beliefs: [Answer]) -> Bool {
-  mother = believes(beliefs, :rent_day, :mother)
-  accepted = believes_yes(beliefs, :hand) or believes_yes(beliefs, :appeal)
-  far_off = believes(beliefs, :gladstone, :roof) or believes(beliefs, :gladstone, :vicarage)
-  many_eggs = believes(beliefs, :eggs, :eleven) or believes(beliefs, :eggs, :bath)
+// Whether a lodger with these answers has cause to send this postscript.
+pub spec fn is_called_for(question: Question, answers: [Answer]) -> Bool {
+  mother = believes(answers, :rent_day, :mother)
+  accepted = believes_yes(answers, :hand) or believes_yes(answers, :appeal)
+  far_off = believes(answers, :gladstone, :roof) or believes(answers, :gladstone, :vicarage)
+  many_eggs = believes(answers, :eggs, :eleven) or believes(answers, :eggs, :bath)
   match question {
     :doctors => mother
-    :money => is_answered(beliefs, :rent_day) and not mother
-    :children => is_answered(beliefs, :hand) and accepted
-    :appeal => is_answered(beliefs, :hand) and not accepted
+    :money => is_answered(answers, :rent_day) and not mother
+    :children => is_answered(answers, :hand) and accepted
+    :appeal => is_answered(answers, :hand) and not accepted
     :outing => far_off
-    :bedroom => is_answered(beliefs, :gladstone) and not far_off
+    :bedroom => is_answered(answers, :gladstone) and not far_off
     :shells => many_eggs
-    :kippers => is_answered(beliefs, :eggs) and not many_eggs
-    :recital => believes_yes(beliefs, :in_kind)
-    :lodging => is_answered(beliefs, :in_kind) and not believes_yes(beliefs, :in_kind)
+    :kippers => is_answered(answers, :eggs) and not many_eggs
+    :recital => believes_yes(answers, :in_kind)
+    :lodging => is_answered(answers, :in_kind) and not believes_yes(answers, :in_kind)
     else => false
   }
 }
 
-spec fn believes(beliefs: [Answer], question: Question, phrase: Phrase) -> Bool {
-  beliefs.has(Answer { question, wording: :reply(phrase) })
+spec fn believes(answers: [Answer], question: Question, phrase: Phrase) -> Bool {
+  answers.has(Answer { question, wording: :reply(phrase) })
 }
 
-spec fn believes_yes(beliefs: [Answer], question: Question) -> Bool {
-  believes(beliefs, question, :yes)
-    or believes(beliefs, question, :washed)
-    or believes(beliefs, question, :floor_dry)
-    or believes(beliefs, question, :wobbling)
+spec fn believes_yes(answers: [Answer], question: Question) -> Bool {
+  believes(answers, question, :yes)
+    or believes(answers, question, :washed)
+    or believes(answers, question, :floor_dry)
+    or believes(answers, question, :wobbling)
 }
 
-spec fn is_answered(beliefs: [Answer], question: Question) -> Bool {
-  any answer in beliefs { answer.question == question }
+spec fn is_answered(answers: [Answer], question: Question) -> Bool {
+  any answer in answers { answer.question == question }
 }

@@ -1,7 +1,7 @@
 // What the player is steering for. Each of the first four needs answers that an honest lift would
 // never bring.
 import ./cast { Lodger }
-import ./house { House, belief_is_agreement }
+import ./house { House, answer_is_agreement }
 import ./wording { Phrase, Question }
 
 const cross_purposes_needed = 12
@@ -78,7 +78,7 @@ spec fn have_same_reply(house: House, first: Question, second: Question) -> Bool
 // The reply that the question's asker is acting on.
 pub fn reply_to(house: House, question: Question) -> Phrase? {
   claim every phrase: Phrase { (result == phrase) == is_agreed(house, question, phrase) } by {
-    belief_is_agreement(house, question, :reply(phrase))
+    answer_is_agreement(house, question, :reply(phrase))
   }
 
   claim if result is some(phrase) { wording.suits(phrase, question.form) }
