@@ -266,24 +266,9 @@ spec fn conflict_on(mind: Mind, reply: Phrase) -> Conflict? {
 }
 
 pub fn Mind.knows_of_mix_up(self) -> Bool {
-  // Nobody is suspicious unless they hold two notes that disagree about one question.
-  claim if result {
-    any earlier in @diary {
-      earlier is :received(first, :fitted(question)) and any later in @diary {
-        later is :received(second, _) and second != first and second.could_answer(question)
-      }
-    }
-  }
-
-  // Two such notes aren't enough, since each may have found an open question of its own.
-  claim if result {
-    any entry in @diary { entry is :received(_, :contradicted(_)) }
-  }
-
-  // Whoever has met a conflict knows for good, since a diary only grows.
-  claim every entry in @diary {
-    if entry is :received(_, :contradicted(_)) { result }
-  }
+  // A lodger knows just when they've met a conflict, and so for good, since a diary only grows. The
+  // mind's own claims say that a conflict takes two different replies to one question.
+  claim result == any entry in @diary { entry is :received(_, :contradicted(_)) }
 
   @diary.any(entry => entry is :received(_, :contradicted(_)))
 }
