@@ -27,7 +27,11 @@ pub type House {
   pub readonly notes: List<Note>,  // Every note so far, in the order that they were written.
   pub readonly agreements: List<Agreement> = [],  // Those that stand, oldest first.
   minds: [Mind; 5],  // From the bottom floor up.
-  rung_for: [Question?; 4] = [none; 4],  // What each day's ring brought down, from Monday on.
+  has_rung: Bool = false,  // Whether tonight's ring is used.
+
+  // What the week's rings have brought. Only the claims read this, to say that a question is sent
+  // again only when it's rung for. It isn't `ProofOnly`, since tests compare whole houses.
+  rung_for: List<Question> = [],
 }
   // No note is ever lost, reworded or put down to another writer or question, and one that has been
   // delivered stays where it is.
@@ -41,7 +45,7 @@ pub type House {
   }
 
   // No question is sent that its asker doesn't remember. One that they do is sent once, and once
-  // more for each evening whose ring brought it.
+  // more for each ring that brought it.
   claim every question: Question {
     times_sent(@notes, question)
       == if is_asked(@minds, question) { 1 + @rung_for.count_of(question) } else { 0 }
@@ -55,14 +59,14 @@ pub type House {
   // The lift never holds the same question twice.
   claim every question: Question { copies_in_lift(@notes, question) <= 1 }
 
-  // The bell only brings a question that has been asked, and no evening's ring is used early.
+  // The bell only brings a question that has been asked.
   claim every question: Question {
     if not is_asked(@minds, question) { @rung_for.count_of(question) == 0 }
   }
 
-  claim every day: Day {
-    if Int(day) > Int(@day) { @rung_for[Int(day)] is none }
-  }
+  // It has brought one at most for each evening that's over, and one more if tonight's ring is
+  // used.
+  claim @rung_for.size <= Int(@day) + if @has_rung { 1 } else { 0 }
 
   // The agreements are just the lodgers' answers, notices and all, in the order that they came.
   claim every lodger: Lodger {
@@ -164,7 +168,7 @@ pub type Refusal =
   | nothing_to_send(Lodger)
 
 pub fn House.new() -> House {
-  claim result.day == :monday and not result.has_rung()
+  claim result.day == :monday and not result.has_rung
   claim result.notes == notes_asking(Question.all.filter(question => question.day == :monday))
 
   var minds = [Mind(:pruett), Mind(:blount), Mind(:finch), Mind(:aubin), Mind(:tibb)]
@@ -180,9 +184,6 @@ pub fn House.mind(self, lodger: Lodger) -> read Mind {
 }
 
 pub fn House.is_over(self) -> Bool { @day == :thursday }
-
-// Whether tonight's ring is used.
-spec fn House.has_rung(self) -> Bool { @rung_for[Int(@day)] is not none }
 
 // Stops the note at the lodger's floor. Any note that they write back is added to the lift.
 pub fn House.deliver(edit self, id: NoteId, reader: Lodger) -> Reaction {
@@ -246,7 +247,7 @@ pub fn House.deliver(edit self, id: NoteId, reader: Lodger) -> Reaction {
     }
   }
 
-  claim @day == old @day and @rung_for == old @rung_for
+  claim @day == old @day and @has_rung == old @has_rung and @rung_for == old @rung_for
   claim never panics
 
   if @is_over() { fail Refusal.week_is_over }
@@ -294,7 +295,7 @@ pub fn House.ring(edit self, lodger: Lodger) -> Question {
   // A ring is refused for the first of these reasons that applies, and for no other.
   claim if old @day == :thursday {
     fails Refusal.week_is_over
-  } else if (old self).has_rung() {
+  } else if old @has_rung {
     fails Refusal.already_rung
   } else if (old @minds)[Int(lodger)].open.any(open => can_resend(old @notes, open)) {
     succeeds
@@ -311,7 +312,7 @@ pub fn House.ring(edit self, lodger: Lodger) -> Question {
 
   // A refusal changes nothing, so it doesn't use up the ring. Anything else does.
   claim if fails { identical(self, old self) }
-  claim if succeeds { @has_rung() }
+  claim if succeeds { @has_rung }
 
   // It adds one note to the lift, just like the first, and leaves every other where it was.
   claim if succeeds { @notes == old @notes + notes_asking([result]) }
@@ -327,7 +328,7 @@ pub fn House.ring(edit self, lodger: Lodger) -> Question {
   claim never panics
 
   if @is_over() { fail Refusal.week_is_over }
-  if @rung_for[Int(@day)] is not none { fail Refusal.already_rung }
+  if @has_rung { fail Refusal.already_rung }
   if @minds[Int(lodger)].open.all(open => @is_in_lift(open)) {
     fail Refusal.nothing_to_send(lodger)
   }
@@ -338,7 +339,8 @@ pub fn House.ring(edit self, lodger: Lodger) -> Question {
   }) else fail Refusal.only_postscripts(lodger)
 
   @notes.push(Note { wording: :question(question), writer: lodger })
-  @rung_for[Int(@day)] = question
+  @has_rung = true
+  @rung_for.push(question)
 
   // An open question is one that the lodger has asked.
   prove question.asker == lodger and is_asked(@minds, question)
@@ -367,7 +369,7 @@ pub fn House.next_day(edit self) {
   claim never panics
 
   // Each evening starts with its ring unused.
-  claim if succeeds { not @has_rung() }
+  claim if succeeds { not @has_rung }
 
   // All that happens overnight is that the new day's questions and postscripts are asked.
   claim every id, note in old @notes { @notes[id] == note }
@@ -387,6 +389,7 @@ pub fn House.next_day(edit self) {
   }
 
   @day = Day.all.get(Int(@day) + 1) else fail Refusal.week_is_over
+  @has_rung = false
   serve_dessert(@day, tonights_questions(@day, @minds), edit @minds, edit @notes)
 }
 
