@@ -1,0 +1,133 @@
+// Going on to the next day, and the notes that come down with its dessert.
+part of house
+
+// Moves on to the next day. Notes that are still in the lift stay there.
+pub fn House.next_day(edit self) {
+  // The days go by one at a time until Thursday, and a refusal changes nothing.
+  claim succeeds == (old @day != :thursday)
+  claim if fails { identical(self, old self) }
+  claim if succeeds { Int(@day) == Int(old @day) + 1 }
+  claim never panics
+
+  // Each evening starts with its ring unused.
+  claim if succeeds { not @has_rung }
+
+  // All that happens overnight is that the new day's questions and postscripts are asked.
+  claim every id, note in old @notes { @notes[id] == note }
+  claim if succeeds {
+    @notes == old @notes + notes_asking(questions_due(@day, old @minds))
+  }
+
+  claim if succeeds {
+    have_only_asked(old @minds, @minds, questions_due(@day, old @minds), @day)
+  }
+
+  claim @agreements == old @agreements
+
+  // Tonight's questions have never been sent, so none of them is in the lift already.
+  prove every question: Question {
+    copies_in_lift(@notes, question) <= times_sent(@notes, question)
+  }
+
+  @day = Day.all.get(Int(@day) + 1) else fail Refusal.week_is_over
+  @has_rung = false
+  serve_dessert(@day, tonights_questions(@day, @minds), edit @minds, edit @notes)
+}
+
+// The evening's five usual questions, and then its postscripts.
+fn tonights_questions(day: Day, minds: [Mind; 5]) -> List<Question> {
+  claim result == questions_due(day, minds)
+  claim every question: Question {
+    result.count_of(question) == if is_due(question, day, minds) { 1 } else { 0 }
+  }
+
+  Question.all.filter(question => asks_tonight(minds[Int(question.asker)], question, day))
+}
+
+fn asks_tonight(asker: Mind, question: Question, day: Day) -> Bool {
+  question.day == day or (day is :tuesday | :wednesday and postscripts.unsent(asker) == question)
+}
+
+// Whether the question is one of the day's five, or a new postscript that its asker's own beliefs
+// call for as Tuesday or Wednesday begins.
+spec fn is_due(question: Question, day: Day, minds: [Mind; 5]) -> Bool {
+  question.day == day
+    or (day is :tuesday | :wednesday
+      and is_called_for(question, minds[Int(question.asker)].settled)
+      and not is_asked(minds, question))
+}
+
+spec fn questions_due(day: Day, minds: [Mind; 5]) -> [Question] {
+  Question.all.filter(question => is_due(question, day, minds))
+}
+
+// This takes the fields, and not the house, whose claims don't hold until the questions are asked.
+fn serve_dessert(day: Day, questions: [Question], edit minds: [Mind; 5], edit notes: List<Note>) {
+  proved require every lodger: Lodger { minds[Int(lodger)].lodger == lodger }
+  proved require every question: Question {
+    questions.count_of(question) <= if is_asked(minds, question) { 0 } else { 1 }
+  }
+
+  claim notes == old notes + notes_asking(questions)
+  claim have_only_asked(old minds, minds, questions, day)
+
+  // These follow from the two above, in the terms of the house's claims.
+  claim every question: Question {
+    is_asked(minds, question) == (is_asked(old minds, question) or questions.has(question))
+  }
+
+  claim every question: Question {
+    times_sent(notes, question) == times_sent(old notes, question) + questions.count_of(question)
+  }
+
+  claim every question: Question {
+    copies_in_lift(notes, question)
+      == copies_in_lift(old notes, question) + questions.count_of(question)
+  }
+
+  claim every question in questions { has_written(notes, question.asker, :question(question)) }
+  claim every lodger: Lodger, wording: Wording {
+    copies_held(notes, lodger, wording) == copies_held(old notes, lodger, wording)
+      and times_read(minds[Int(lodger)], wording) == times_read((old minds)[Int(lodger)], wording)
+  }
+
+  for at, question in questions {
+    invariant notes == old notes + notes_asking(questions[..at])
+
+    // The minds keep step with the lift.
+    invariant have_only_asked(old minds, minds, questions[..at], day)
+    invariant every asked: Question {
+      is_asked(minds, asked) == (is_asked(old minds, asked) or questions[..at].has(asked))
+    }
+
+    // This question is new, since it's listed only once and hadn't been asked before tonight.
+    prove questions[..at + 1].count_of(question) <= questions.count_of(question)
+    prove not questions[..at].has(question)
+    prove not is_asked(old minds, question)
+    minds[Int(question.asker)].ask(question, day)
+    notes.push(Note { wording: :question(question), writer: question.asker })
+  }
+}
+
+// A note in the lift for each of these questions.
+spec fn notes_asking(questions: [Question]) -> [Note] {
+  questions.map(question => Note { wording: :question(question), writer: question.asker })
+}
+
+// Whether each lodger has asked their own of these questions on the day, and done nothing else.
+spec fn have_only_asked(
+  before: [Mind; 5],
+  after: [Mind; 5],
+  questions: [Question],
+  day: Day,
+) -> Bool {
+  every lodger: Lodger {
+    asked = questions.filter(question => question.asker == lodger)
+    was = before[Int(lodger)]
+    now = after[Int(lodger)]
+    now.lodger == was.lodger
+      and now.open == was.open + asked
+      and now.settled == was.settled
+      and now.diary == was.diary + asked.map(question => Entry.asked(question, day))
+  }
+}
