@@ -135,7 +135,9 @@ pub fn House.new() -> House {
 
   var minds = [Mind(:pruett), Mind(:blount), Mind(:finch), Mind(:aubin), Mind(:tibb)]
   var notes = List<Note>()
-  serve_dessert(:monday, tonights_questions(:monday, minds), edit minds, edit notes)
+  questions = tonights_questions(:monday, minds)
+  proof sending(notes, questions)
+  serve_dessert(:monday, questions, edit minds, edit notes)
   House { day: :monday, notes, minds }
 }
 
@@ -206,4 +208,9 @@ spec fn agreed_by(agreements: [Agreement], lodger: Lodger) -> [Answer] {
   agreements
     .filter(agreement => agreement.question.asker == lodger)
     .map(agreement => Answer { question: agreement.question, wording: agreement.note.wording })
+}
+
+// A note in the lift for each of these questions.
+spec fn notes_asking(questions: [Question]) -> [Note] {
+  questions.map(question => Note { wording: :question(question), writer: question.asker })
 }

@@ -52,10 +52,6 @@ pub fn House.ring(edit self, lodger: Lodger) -> Question {
   @notes.push(Note { wording: :question(question), writer: lodger })
   @has_rung = true
   @rung_for.push(question)
-
-  // An open question is one that the lodger has asked.
-  prove question.asker == lodger and is_asked(@minds, question)
-
   question
 }
 

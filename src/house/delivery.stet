@@ -77,23 +77,8 @@ pub fn House.deliver(edit self, id: NoteId, reader: Lodger) -> Reaction {
   }
 
   match reaction {
-    :fitted(question) => {
-      @agreements.push(Agreement { question, note: @notes[id] })
-      prove question.asker == reader
-      prove every lodger: Lodger {
-        agreed_by(@agreements, lodger) == @minds[Int(lodger)].settled
-      } by {
-        agreeing(old @agreements, Agreement { question, note: @notes[id] }, lodger)
-      }
-    }
-    :contradicted(conflict) => {
-      @agreements.retain(each => each.question != conflict.question)
-      prove every lodger: Lodger {
-        agreed_by(@agreements, lodger) == @minds[Int(lodger)].settled
-      } by {
-        canceling(old @agreements, conflict.question, lodger)
-      }
-    }
+    :fitted(question) => @agreements.push(Agreement { question, note: @notes[id] })
+    :contradicted(conflict) => @agreements.retain(each => each.question != conflict.question)
     :replied(_, _) | :repeated(_, _) | :puzzled => {}
   }
 

@@ -24,14 +24,11 @@ pub fn House.next_day(edit self) {
 
   claim @agreements == old @agreements
 
-  // Tonight's questions have never been sent, so none of them is in the lift already.
-  prove every question: Question {
-    copies_in_lift(@notes, question) <= times_sent(@notes, question)
-  }
-
   @day = Day.all.get(Int(@day) + 1) else fail Refusal.week_is_over
   @has_rung = false
-  serve_dessert(@day, tonights_questions(@day, @minds), edit @minds, edit @notes)
+  questions = tonights_questions(@day, @minds)
+  proof sending(@notes, questions)
+  serve_dessert(@day, questions, edit @minds, edit @notes)
 }
 
 // The evening's five usual questions, and then its postscripts.
@@ -71,47 +68,14 @@ fn serve_dessert(day: Day, questions: [Question], edit minds: [Mind; 5], edit no
   claim notes == old notes + notes_asking(questions)
   claim have_only_asked(old minds, minds, questions, day)
 
-  // These follow from the two above, in the terms of the house's claims.
-  claim every question: Question {
-    is_asked(minds, question) == (is_asked(old minds, question) or questions.has(question))
-  }
-
-  claim every question: Question {
-    times_sent(notes, question) == times_sent(old notes, question) + questions.count_of(question)
-  }
-
-  claim every question: Question {
-    copies_in_lift(notes, question)
-      == copies_in_lift(old notes, question) + questions.count_of(question)
-  }
-
-  claim every question in questions { has_written(notes, question.asker, :question(question)) }
-  claim every lodger: Lodger, wording: Wording {
-    copies_held(notes, lodger, wording) == copies_held(old notes, lodger, wording)
-      and times_read(minds[Int(lodger)], wording) == times_read((old minds)[Int(lodger)], wording)
-  }
-
   for at, question in questions {
     invariant notes == old notes + notes_asking(questions[..at])
-
-    // The minds keep step with the lift.
     invariant have_only_asked(old minds, minds, questions[..at], day)
-    invariant every asked: Question {
-      is_asked(minds, asked) == (is_asked(old minds, asked) or questions[..at].has(asked))
-    }
 
-    // This question is new, since it's listed only once and hadn't been asked before tonight.
-    prove questions[..at + 1].count_of(question) <= questions.count_of(question)
-    prove not questions[..at].has(question)
-    prove not is_asked(old minds, question)
+    proof listed_once(questions, at)
     minds[Int(question.asker)].ask(question, day)
     notes.push(Note { wording: :question(question), writer: question.asker })
   }
-}
-
-// A note in the lift for each of these questions.
-spec fn notes_asking(questions: [Question]) -> [Note] {
-  questions.map(question => Note { wording: :question(question), writer: question.asker })
 }
 
 // Whether each lodger has asked their own of these questions on the day, and done nothing else.

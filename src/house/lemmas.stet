@@ -45,6 +45,9 @@ pub proof fn answer_is_agreement(house: House, question: Question, wording: Word
   agreed_by_has(house.agreements, question, wording)
 }
 
+// ## Steps in the proofs
+// The prover applies a lemma that has an `about` by itself, so the code doesn't have to name it.
+
 proof fn agreed_by_has(agreements: [Agreement], question: Question, wording: Wording) {
   claim agreed_by(agreements, question.asker).has(Answer { question, wording })
     == agreements.any(each => each.question == question and each.note.wording == wording)
@@ -52,6 +55,7 @@ proof fn agreed_by_has(agreements: [Agreement], question: Question, wording: Wor
 
 // A new agreement gives that answer to its asker, and nothing to anyone else.
 proof fn agreeing(agreements: [Agreement], added: Agreement, lodger: Lodger) {
+  about agreed_by(agreements + [added], lodger)
   claim agreed_by(agreements + [added], lodger)
     == if lodger == added.question.asker {
       agreed_by(agreements, lodger)
@@ -63,6 +67,7 @@ proof fn agreeing(agreements: [Agreement], added: Agreement, lodger: Lodger) {
 
 // Canceling a question's agreement takes that answer from its asker, and nothing from anyone else.
 proof fn canceling(agreements: [Agreement], question: Question, lodger: Lodger) {
+  about agreed_by(agreements.filter(each => each.question != question), lodger)
   claim agreed_by(agreements.filter(each => each.question != question), lodger)
     == if lodger == question.asker {
       agreed_by(agreements, lodger).filter(answer => answer.question != question)
@@ -73,4 +78,56 @@ proof fn canceling(agreements: [Agreement], question: Question, lodger: Lodger) 
   if not agreements.is_empty() {
     canceling(agreements[..agreements.size - 1], question, lodger)
   }
+}
+
+// What an evening's questions do to the minds, in the terms of the house's claims.
+proof fn asking(before: [Mind; 5], after: [Mind; 5], questions: [Question], day: Day) {
+  about have_only_asked(before, after, questions, day)
+
+  require have_only_asked(before, after, questions, day)
+
+  claim every question: Question {
+    is_asked(after, question) == (is_asked(before, question) or questions.has(question))
+  }
+
+  claim every lodger: Lodger, wording: Wording {
+    times_read(after[Int(lodger)], wording) == times_read(before[Int(lodger)], wording)
+  }
+}
+
+// What they do to the notes, in the same terms.
+proof fn sending(notes: [Note], questions: [Question]) {
+  claim every question: Question {
+    times_sent(notes + notes_asking(questions), question)
+      == times_sent(notes, question) + questions.count_of(question)
+  }
+
+  claim every question: Question {
+    copies_in_lift(notes + notes_asking(questions), question)
+      == copies_in_lift(notes, question) + questions.count_of(question)
+  }
+
+  claim every question in questions {
+    has_written(notes + notes_asking(questions), question.asker, :question(question))
+  }
+
+  claim every lodger: Lodger, wording: Wording {
+    copies_held(notes + notes_asking(questions), lodger, wording)
+      == copies_held(notes, lodger, wording)
+  }
+}
+
+// A question that has never been sent isn't in the lift.
+proof fn lift_holds_only_sent(notes: [Note], question: Question) {
+  about copies_in_lift(notes, question), times_sent(notes, question)
+  claim copies_in_lift(notes, question) <= times_sent(notes, question)
+}
+
+// A question that's listed only once doesn't come earlier in the list.
+proof fn listed_once(questions: [Question], at: Int) {
+  require 0 <= at < questions.size and questions.count_of(questions[at]) <= 1
+
+  claim not questions[..at].has(questions[at])
+
+  prove questions[..at + 1].count_of(questions[at]) <= questions.count_of(questions[at])
 }
