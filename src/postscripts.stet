@@ -19,19 +19,16 @@ pub fn has_sent_one(mind: Mind, day: Day) -> Bool {
   mind.diary.any(entry => entry is :asked(question, on) and on == day and question.is_postscript())
 }
 
-// The answer that decides the lodger's postscript. It's Monday's, unless they're the Major and have
-// been accepted at the second time of asking.
+// The belief that decides the lodger's postscript. They have none while Monday's question is open.
 pub fn slept_on(mind: Mind) -> Phrase? {
-  first = try mind.reply_to(monday_question(mind.lodger))
-  if mind.reply_to(:appeal) is some(second) and second.is_some_yes() { second } else { first }
+  monday = try mind.settled.first_where(answer => answer.question.day == :monday)
+  if mind.lodger == :blount { reply_to_proposal(mind) } else { mind.reply_to(monday.question) }
 }
 
-table monday_question(lodger: Lodger) -> Question {
-  :pruett => :rent_day
-  :blount => :hand
-  :finch  => :gladstone
-  :aubin  => :eggs
-  :tibb   => :in_kind
+// The Major has a second chance: a yes of some sort to his appeal stands in for Monday's answer.
+pub fn reply_to_proposal(major: Mind) -> Phrase? {
+  if major.reply_to(:appeal) is some(second) and second.is_some_yes() { return second }
+  major.reply_to(:hand)
 }
 
 fn postscript(lodger: Lodger, belief: Phrase) -> Question {

@@ -2,6 +2,7 @@
 // never bring.
 import ./cast { Lodger }
 import ./house { House, answer_is_agreement }
+import ./postscripts
 import ./wording { Phrase, Question }
 
 const cross_purposes_needed = 12
@@ -96,7 +97,9 @@ pub fn is_encouraged(house: House, question: Question) -> Bool {
 }
 
 pub fn is_major_accepted(house: House) -> Bool {
-  is_encouraged(house, :hand) or is_encouraged(house, :appeal)
+  claim result == (is_encouraged(house, :hand) or is_encouraged(house, :appeal))
+
+  postscripts.reply_to_proposal(house.mind(:blount)) is some(reply) and reply.is_some_yes()
 }
 
 // "Not while Mother is alive" answers when, but nobody could keep it as an appointment.
