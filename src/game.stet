@@ -20,7 +20,7 @@ pub fn Game.opening(self) -> Text {
   var page = Page.new()
   kitchen.show_welcome(edit page)
   kitchen.show_help(edit page)
-  kitchen.show_evening(edit page, @house)
+  kitchen.show_evening(edit page, @house, postscripts: [])
   page.text()
 }
 
@@ -32,7 +32,7 @@ spec fn after_obeying(before: House, order: Command) -> House {
       _ = house.deliver(number - 1, reader) catch _ { return before }
     }
     :ring(lodger) => _ = house.ring(lodger) catch _ { return before }
-    :next => house.next_day() catch _ { return before }
+    :next => _ = house.next_day() catch _ { return before }
     :again => house = House.new()
     :look | :read_version(_) | :agreements | :wagers | :notes | :help | :quit => {}
   }
@@ -99,7 +99,7 @@ fn Game.obey(edit self, edit page: Page, order: Command) {
     :next => @next_day(edit page)
     :again => {
       @house = House.new()
-      kitchen.show_evening(edit page, @house)
+      kitchen.show_evening(edit page, @house, postscripts: [])
     }
     :help => kitchen.show_help(edit page)
     :quit => {
@@ -123,13 +123,13 @@ fn Game.ring(edit self, edit page: Page, lodger: Lodger) {
 }
 
 fn Game.next_day(edit self, edit page: Page) {
-  @house.next_day()
+  postscripts = @house.next_day()
   if @house.is_over() {
     thursday.show_thursday(edit page, @house)
     kitchen.show_wagers(edit page, @house)
     thursday.show_reckoning(edit page, @house)
   } else {
-    kitchen.show_evening(edit page, @house)
+    kitchen.show_evening(edit page, @house, postscripts)
   }
 }
 

@@ -6,7 +6,7 @@ part house/delivery, house/bell, house/evenings, house/lemmas
 
 import ./cast { Day, Lodger }
 import ./mind { Answer, Entry, Mind, Reaction, records_asking }
-import ./postscripts { is_called_for }
+import ./postscripts { Postscript, is_called_for }
 import ./wording { Phrase, Question, Wording }
 
 pub type Place = lift | floor(Lodger)
@@ -135,7 +135,7 @@ pub fn House.new() -> House {
 
   var minds = [Mind(:pruett), Mind(:blount), Mind(:finch), Mind(:aubin), Mind(:tibb)]
   var notes = List<Note>()
-  questions = tonights_questions(:monday, minds)
+  questions = tonights_questions(:monday, [])
   proof sending(notes, questions)
   serve_dessert(:monday, questions, edit minds, edit notes)
   House { day: :monday, notes, minds }

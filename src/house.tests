@@ -4,7 +4,7 @@ test "each evening puts five more questions in the lift, until Thursday" {
   var house = House.new()
   for expected in [5, 10, 15] {
     expect house.in_lift().size == expected
-    house.next_day()
+    _ = house.next_day()
   }
 
   expect house.is_over() and house.in_lift().size == 15
@@ -66,7 +66,7 @@ test "a ring brings the latest open question that isn't in the lift" {
 test "a question that the bell brought isn't sent again until it has left the lift" {
   var house = house_after("3 1")
   _ = house.ring(:finch)
-  house.next_day()
+  _ = house.next_day()
   expect house.ring(:finch) fails :nothing_to_send(:finch)
   _ = house.deliver(6, :tibb)
   expect house.ring(:finch) == :gladstone
@@ -86,7 +86,7 @@ test "each evening has one ring, which a refusal doesn't use up, and which doesn
     expect house.ring(:tibb) fails :nothing_to_send(:tibb)
     _ = house.ring(lodger)
     expect house.ring(each(:finch, :tibb)) fails :already_rung
-    house.next_day()
+    _ = house.next_day()
   }
 
   expect house.ring(each(:finch, :tibb)) fails :week_is_over

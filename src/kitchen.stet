@@ -3,7 +3,7 @@ import ./cast { Lodger }
 import ./house { Agreement, House, NoteId }
 import ./mind { Reaction }
 import ./page { Page }
-import ./postscripts
+import ./postscripts { Postscript }
 import ./voice
 import ./wagers { Wager }
 import ./wording { Question }
@@ -55,33 +55,34 @@ pub fn show_help(edit page: Page) {
   for (command, effect) in commands { page.item("  {command.pad_end(13)}", effect) }
 }
 
-// This is for the start of an evening, while the lodgers still believe what they slept on.
-pub fn show_evening(edit page: Page, house: House) {
-  writers = Lodger.all.filter(lodger => postscripts.has_sent_one(house.mind(lodger), house.day))
+pub fn show_evening(edit page: Page, house: House, postscripts: [Postscript]) {
+  proved require postscripts.size <= Lodger.all.size
+
+  // Every lodger sends their usual question.
+  note_count = Lodger.all.size + postscripts.size
   page.say(
     "{house.day.title.upper_ascii()} EVENING. Up goes the {house.day.dessert}, and down "
-      + "come {note_count(writers.size)} notes."
+      + "come {in_words(note_count)} notes."
   )
 
-  if not writers.is_empty() { page.say("Postscripts tonight:") }
-  for writer in writers {
-    if postscripts.slept_on(house.mind(writer)) is some(answer) {
-      page.item("  ", "{writer.title} has slept on \"{answer.words}\"")
-    }
+  if not postscripts.is_empty() { page.say("Postscripts tonight:") }
+  for postscript in postscripts {
+    writer = postscript.question.asker
+    page.item("  ", "{writer.title} has slept on \"{postscript.slept_on.words}\"")
   }
 
   show_floors(edit page, house)
   show_lift(edit page, house)
 }
 
-table note_count(postscript_count: Int) -> Str {
-  0    => "five"
-  1    => "six"
-  2    => "seven"
-  3    => "eight"
-  4    => "nine"
-  5    => "ten"
-  else => panic("there are only five lodgers")
+table in_words(note_count: Int) -> Str {
+  5    => "five"
+  6    => "six"
+  7    => "seven"
+  8    => "eight"
+  9    => "nine"
+  10   => "ten"
+  else => panic("each of the five lodgers sends one note or two")
 }
 
 pub fn show_floors(edit page: Page, house: House) {

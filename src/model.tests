@@ -167,7 +167,7 @@ test "every lodger agrees with the model in 300 each of random, scheming, meddli
       match move {
         :next_day => {
           earlier = house.notes.size
-          house.next_day()
+          _ = house.next_day()
           expect written(house.notes[earlier..]) == ask_todays_questions(house.day, edit models)
           has_rung = false
         }

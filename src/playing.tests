@@ -13,7 +13,7 @@ pub fn play(edit house: House, move: Move) {
   match move {
     :deliver(id, reader) => _ = house.deliver(id, reader)
     :ring(lodger) => _ = house.ring(lodger) catch _ { return }
-    :next_day => house.next_day()
+    :next_day => _ = house.next_day()
   }
 }
 
@@ -34,7 +34,7 @@ pub fn house_after(moves: Str) -> House {
     match command.parse(move) {
       :send(number, reader) => _ = house.deliver(number - 1, reader)
       :ring(lodger) => _ = house.ring(lodger)
-      :next => house.next_day()
+      :next => _ = house.next_day()
       else => fail NotAMove {}
     }
   }

@@ -1,26 +1,26 @@
 // What a lodger asks next, having slept on an answer. These take one mind, and not the house, so
 // that what other floors know can make no difference.
-import ./cast { Day, Lodger }
+import ./cast { Lodger }
 import ./mind { Answer, Mind, records_asking }
 import ./wording { Phrase, Question }
 
+// A question, and the belief that prompted it.
+pub data Postscript { question: Question, slept_on: Phrase }
+
 // The postscript that the lodger would send if an evening began now.
-pub fn unsent(mind: Mind) -> Question? {
+pub fn unsent(mind: Mind) -> Postscript? {
   claim every question: Question {
-    (result == question)
+    (result?.question == question)
       == (is_called_for(question, mind.settled) and not records_asking(mind.diary, question))
   }
 
-  question = postscript(mind.lodger, try slept_on(mind))
-  if mind.has_asked(question) { none } else { question }
-}
-
-pub fn has_sent_one(mind: Mind, day: Day) -> Bool {
-  mind.diary.any(entry => entry is :asked(question, on) and on == day and question.is_postscript())
+  belief = try slept_on(mind)
+  question = prompted_by(mind.lodger, belief)
+  if mind.has_asked(question) { none } else { Postscript { question, slept_on: belief } }
 }
 
 // The belief that decides the lodger's postscript. They have none while Monday's question is open.
-pub fn slept_on(mind: Mind) -> Phrase? {
+fn slept_on(mind: Mind) -> Phrase? {
   monday = try mind.settled.first_where(answer => answer.question.day == :monday)
   if mind.lodger == :blount { reply_to_proposal(mind) } else { mind.reply_to(monday.question) }
 }
@@ -31,7 +31,7 @@ pub fn reply_to_proposal(major: Mind) -> Phrase? {
   major.reply_to(:hand)
 }
 
-fn postscript(lodger: Lodger, belief: Phrase) -> Question {
+fn prompted_by(lodger: Lodger, belief: Phrase) -> Question {
   match lodger {
     :pruett => if belief == :mother { :doctors } else { :money }
     :blount => if belief.is_some_yes() { :children } else { :appeal }

@@ -24,7 +24,7 @@ test "every answer to a Monday question calls for the postscript that goes with 
   // Any other reply leaves the question open, and calls for nothing.
   lodger = each(Lodger.all)
   phrase = each(Phrase.all)
-  expect unsent(mind_after(lodger, [phrase]))
+  expect unsent(mind_after(lodger, [phrase]))?.question
     == rows.first_where(row => row.0 == lodger and row.1.has(phrase))?.2
 }
 
@@ -41,7 +41,7 @@ test "a postscript isn't sent twice, but a changed belief can call for the other
   expect slept_on(pruett) == :thursday and unsent(pruett) is none
 
   for phrase in [Phrase.mother, :mother] { _ = pruett.receive(:reply(phrase)) }
-  expect unsent(pruett) == :doctors
+  expect unsent(pruett) == Postscript { question: :doctors, slept_on: :mother }
 }
 
 test "the Major sleeps on a second answer only if it's a yes of some sort" {
@@ -55,6 +55,6 @@ test "the Major sleeps on a second answer only if it's a yes of some sort" {
   if second is :no | :dead_body | :mother {
     expect slept_on(major) == refusal and unsent(major) is none
   } else {
-    expect slept_on(major) == second and unsent(major) == :children
+    expect unsent(major) == Postscript { question: :children, slept_on: second }
   }
 }

@@ -138,7 +138,7 @@ test "each move is reported as it happened" {
       report = shown(edit game, typed(move))
       :deliver(id, reader) = move else {
         earlier = house.notes.size
-        house.next_day()
+        _ = house.next_day()
         expect report.starts_with(house.day.title.upper_ascii())
         if house.is_over() {
           expect report.contains("{standing(house)} You have won")

@@ -14,7 +14,7 @@ test "a delivery changes the version of its own floor, and of no other" {
     var rng = random.new(seed), house = House.new()
     while not house.is_over() {
       :deliver(id, reader) = playing.random_move(house, edit rng) else {
-        house.next_day()
+        _ = house.next_day()
         continue
       }
 

@@ -23,7 +23,7 @@ test "an honest lift settles every question, and wins nothing" {
       expect house.deliver(house.notes.size - 1, question.asker) == :fitted(question)
     }
 
-    house.next_day()
+    _ = house.next_day()
   }
 
   expect house.agreements.size == 20 and cross_purposes(house) == 0
@@ -44,7 +44,7 @@ test "an honest lift wins nothing, in whatever order it delivers, and whenever i
       }
 
       :deliver(id, _) = playing.random_move(house, edit rng) else {
-        house.next_day()
+        _ = house.next_day()
         continue
       }
 

@@ -1,8 +1,9 @@
 // Going on to the next day, and the notes that come down with its dessert.
 part of house
 
-// Moves on to the next day. Notes that are still in the lift stay there.
-pub fn House.next_day(edit self) {
+// Moves on to the next day, and returns the postscripts that it brings, from the bottom floor up.
+// Notes that are still in the lift stay there.
+pub fn House.next_day(edit self) -> List<Postscript> {
   // The days go by one at a time until Thursday, and a refusal changes nothing.
   claim succeeds == (old @day != :thursday)
   claim if fails { identical(self, old self) }
@@ -24,38 +25,32 @@ pub fn House.next_day(edit self) {
 
   claim @agreements == old @agreements
 
+  // The caller is told of just the postscripts that were sent.
+  claim if succeeds { are_postscripts_due(result, @day, old @minds) }
+
   @day = Day.all.get(Int(@day) + 1) else fail Refusal.week_is_over
   @has_rung = false
-  questions = tonights_questions(@day, @minds)
+  sent = tonights_postscripts(@day, @minds)
+  questions = tonights_questions(@day, sent)
+  proof listing(questions, @day, sent, @minds)
   proof sending(@notes, questions)
   serve_dessert(@day, questions, edit @minds, edit @notes)
+  sent
+}
+
+fn tonights_postscripts(day: Day, minds: [Mind; 5]) -> List<Postscript> {
+  proved require every lodger: Lodger { minds[Int(lodger)].lodger == lodger }
+
+  claim are_postscripts_due(result, day, minds)
+
+  if day is :tuesday | :wednesday { minds.filter_map(mind => postscripts.unsent(mind)) } else { [] }
 }
 
 // The evening's five usual questions, and then its postscripts.
-fn tonights_questions(day: Day, minds: [Mind; 5]) -> List<Question> {
-  claim result == questions_due(day, minds)
-  claim every question: Question {
-    result.count_of(question) == if is_due(question, day, minds) { 1 } else { 0 }
-  }
-
-  Question.all.filter(question => asks_tonight(minds[Int(question.asker)], question, day))
-}
-
-fn asks_tonight(asker: Mind, question: Question, day: Day) -> Bool {
-  question.day == day or (day is :tuesday | :wednesday and postscripts.unsent(asker) == question)
-}
-
-// Whether the question is one of the day's five, or a new postscript that its asker's own beliefs
-// call for as Tuesday or Wednesday begins.
-spec fn is_due(question: Question, day: Day, minds: [Mind; 5]) -> Bool {
-  question.day == day
-    or (day is :tuesday | :wednesday
-      and is_called_for(question, minds[Int(question.asker)].settled)
-      and not is_asked(minds, question))
-}
-
-spec fn questions_due(day: Day, minds: [Mind; 5]) -> [Question] {
-  Question.all.filter(question => is_due(question, day, minds))
+fn tonights_questions(day: Day, sent: [Postscript]) -> List<Question> {
+  Question.all.filter(
+    question => question.day == day or sent.any(each => each.question == question)
+  )
 }
 
 // This takes the fields, and not the house, whose claims don't hold until the questions are asked.
@@ -76,6 +71,26 @@ fn serve_dessert(day: Day, questions: [Question], edit minds: [Mind; 5], edit no
     minds[Int(question.asker)].ask(question, day)
     notes.push(Note { wording: :question(question), writer: question.asker })
   }
+}
+
+// ## The terms of these claims
+
+// Whether the question is a new postscript that its asker's own beliefs call for as Tuesday or
+// Wednesday begins.
+spec fn is_postscript_due(question: Question, day: Day, minds: [Mind; 5]) -> Bool {
+  day is :tuesday | :wednesday
+    and is_called_for(question, minds[Int(question.asker)].settled)
+    and not is_asked(minds, question)
+}
+
+spec fn are_postscripts_due(sent: [Postscript], day: Day, minds: [Mind; 5]) -> Bool {
+  sent.size <= minds.size and every question: Question {
+    sent.any(each => each.question == question) == is_postscript_due(question, day, minds)
+  }
+}
+
+spec fn questions_due(day: Day, minds: [Mind; 5]) -> [Question] {
+  Question.all.filter(question => question.day == day or is_postscript_due(question, day, minds))
 }
 
 // Whether each lodger has asked their own of these questions on the day, and done nothing else.

@@ -80,6 +80,20 @@ proof fn canceling(agreements: [Agreement], question: Question, lodger: Lodger) 
   }
 }
 
+// With the postscripts that are due, the evening has just the questions that are due, once each.
+proof fn listing(questions: [Question], day: Day, sent: [Postscript], minds: [Mind; 5]) {
+  require are_postscripts_due(sent, day, minds)
+  require questions == Question.all.filter(
+    question => question.day == day or sent.any(each => each.question == question)
+  )
+
+  claim questions == questions_due(day, minds)
+  claim every question: Question {
+    questions.count_of(question)
+      == if question.day == day or is_postscript_due(question, day, minds) { 1 } else { 0 }
+  }
+}
+
 // What an evening's questions do to the minds, in the terms of the house's claims.
 proof fn asking(before: [Mind; 5], after: [Mind; 5], questions: [Question], day: Day) {
   about have_only_asked(before, after, questions, day)
