@@ -5,7 +5,11 @@ import ./wording { Question }
 
 const own_question = "That is just what I have been wondering myself."
 
-pub table reading(question: Question, reader: Lodger) -> Text {
+pub fn reading(question: Question, reader: Lodger) -> Text {
+  if reader == question.asker { own_question } else { neighbours_reading(question, reader) }
+}
+
+table neighbours_reading(question: Question, reader: Lodger) -> Text {
   :rent_day  | :blount => "My tailor has traced me. I shall name an hour, and be out."
   :rent_day  | :finch  =>
     "The cat's-meat man, poor soul. I am generally up and about with the lantern."
@@ -178,7 +182,7 @@ pub table reading(question: Question, reader: Lodger) -> Text {
   :lodging   | :finch  => "Some poor soul with nowhere to go. I know who is obliged to take them in."
   :lodging   | :aubin  => "Somebody has trouble rising. I advise what I do for a brioche."
 
-  _          | _       => own_question
+  _          | _       => panic("no reading has been written for this lodger")
 }
 
 test "everybody but its asker has a reading of each question" {
