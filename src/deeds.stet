@@ -82,7 +82,7 @@ table on_reply(question: Question, phrase: Phrase) -> Text {
 
   :kneel     | :dead_body => "Romantic, if morbid. I have practised on a rolled carpet."
   :kneel     | :cupboard  =>
-    "Close country, but warm. I've reconnoitred, and can manage it if I leave one leg " + "outside."
+    "Close country, but warm. I've reconnoitred, and can manage it if I leave one leg outside."
   :kneel     | :roof      =>
     "Commanding position. I have chalked a cross by the chimney, and roped myself to it."
   :kneel     | :vicarage  => "Saves a journey afterwards. I have sent a cushion on ahead."
@@ -112,7 +112,7 @@ table on_reply(question: Question, phrase: Phrase) -> Text {
     "One short of Milton. She has a sense of proportion. I have sent out for ink."
 
   :call      | :floor_dry =>
-    "I have posted myself on the stairs with a blotter, and take a reading every quarter " + "hour."
+    "I have posted myself on the stairs with a blotter, and take a reading every quarter hour."
   :call      | :eleven    => "Eleven hundred hours. I have synchronised my watch with my other watch."
   :call      | :midnight  => "A night attack! I have muffled my boots, and the carnations."
   :call      | :wobbling  => "She has noticed the knee. I have put it in a splint."
@@ -251,21 +251,4 @@ table on_reply(question: Question, phrase: Phrase) -> Text {
   :lodging   | :bed       => "She has let the top of it, then. I have moved my pillow down a storey."
 
   _          | _          => panic("no deed has been written for this answer")
-}
-
-test "every reply that could answer a question has a deed of its own" {
-  var seen = Set<Text>()
-  for question in Question.all {
-    for phrase in Phrase.all {
-      if wording.suits(phrase, question.form) { expect seen.add(deed(question, :reply(phrase))) }
-    }
-  }
-}
-
-expect deed(:door, :question(:hand)).ends_with("green: MAY I HAVE YOUR HAND?")
-
-test "a notice has the very words that were sent" {
-  phrase = each(Phrase.all)
-  expect deed(each(Question.poster, Question.door), :reply(phrase))
-    .ends_with(phrase.words.upper_ascii())
 }

@@ -1,6 +1,21 @@
 import ./cast { Lodger }
 import ./prose { replies_to, words_of }
 
+test "every reply that could answer a question has a deed of its own" {
+  var seen = Set<Text>()
+  for question in Question.all {
+    for phrase in replies_to(question) { expect seen.add(deed(question, :reply(phrase))) }
+  }
+}
+
+expect deed(:door, :question(:hand)).ends_with("green: MAY I HAVE YOUR HAND?")
+
+test "a notice has the very words that were sent" {
+  phrase = each(Phrase.all)
+  expect deed(each(Question.poster, Question.door), :reply(phrase))
+    .ends_with(phrase.words.upper_ascii())
+}
+
 const sentence_ends = ascii_set(".!?")
 
 // The words that could only mean somebody other than this lodger.

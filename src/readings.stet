@@ -62,7 +62,7 @@ table neighbours_reading(question: Question, reader: Lodger) -> Text {
   :poster    | :tibb   => "My recital! The public needs only the day. They will know who."
 
   :stocking  | :pruett =>
-    "M. Aubin needs a pudding cloth. I won't have it said that my hosiery lets the house " + "down."
+    "M. Aubin needs a pudding cloth. I won't have it said that my hosiery lets the house down."
   :stocking  | :blount => "The laundry. They shrank my others, and these saw action."
   :stocking  | :finch  =>
     "I have read that it draws a cat from miles around. How thoughtful people are."
