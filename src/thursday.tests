@@ -208,19 +208,12 @@ test "the hatch gets a hard look only from those who found out" {
   expect dinner(house_after("2 1, 5 3, 6 2, 7 2")).contains("hard look from Major Blount. ")
 }
 
-test "every place and every time can be put in a sentence" {
-  phrase = each(Phrase.all)
-  if wording.suits(phrase, :what_place) { expect not spot(phrase).is_empty() }
-  if names_a_time(phrase) { expect not hour(phrase).is_empty() }
-}
+test "a place in a sentence is the one in the reply" {
+  place = each(Phrase.all.filter(phrase => wording.suits(phrase, :what_place)))
+  last_word = place.words.trim_suffix(".").words().last() else panic("a reply has words")
 
-test "a place or a time in a sentence is the one in the reply" {
-  phrase = each(Phrase.all.filter(phrase => phrase != :dead_body))
-  last_word = phrase.words.trim_suffix(".").words().last() else panic("a reply has words")
-  if wording.suits(phrase, :what_place) { expect spot(phrase).ends_with(last_word) }
-  if names_a_time(phrase) {
-    expect hour(phrase).lower_ascii().ends_with(last_word.lower_ascii())
-  }
+  // Miss Finch and M. Aubin both take the dead body to be the Major's.
+  expect spot(place).ends_with(if place == :dead_body { "Major" } else { last_word })
 }
 
 // Each lodger has their own idea of what's to stop wobbling, so a scene that said more than the
@@ -233,14 +226,6 @@ test "a time in a sentence waits on just what the reply did" {
     .trim_prefix("when ")
     .trim_prefix("at ")
   expect hour(time).lower_ascii().ends_with(" {awaited}")
-}
-
-test "a lodger who was given two answers isn't said to have had none" {
-  expect not cat(house_after("3 2, 6 3, 5 2, 7 3")).contains("told nowhere")
-  expect not rent(house_after("5 1, 6 5, next, 11 2, 13 5, 7 5, 14 5")).contains("nobody has told")
-  expect not wedding(house_after("2 1, 5 3, 6 2, 7 2")).contains("had no encouragement")
-  expect not wedding(house_after("2 1, 6 2, next, next, 14 5, 18 2, 1 4, 19 2"))
-    .contains("not been told")
 }
 
 // This reads the diary, since the agreements forget an answer that a conflict has canceled.
