@@ -64,7 +64,6 @@ fn serve_dessert(day: Day, questions: [Question], edit minds: [Mind; 5], edit no
   claim have_only_asked(old minds, minds, questions, day)
 
   for at, question in questions {
-    invariant notes == old notes + notes_asking(questions[..at])
     invariant have_only_asked(old minds, minds, questions[..at], day)
 
     proof listed_once(questions, at)

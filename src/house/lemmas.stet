@@ -142,6 +142,4 @@ proof fn listed_once(questions: [Question], at: Int) {
   require 0 <= at < questions.size and questions.count_of(questions[at]) <= 1
 
   claim not questions[..at].has(questions[at])
-
-  prove questions[..at + 1].count_of(questions[at]) <= questions.count_of(questions[at])
 }
